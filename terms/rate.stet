@@ -1,0 +1,58 @@
+// How fast a term grows with one size.
+
+import /numbers/exponent { Exponent }
+
+// The levels are `2^n`, `n`, `log n`, `log log n` and so on. Each is the logarithm of the one
+// before it, so any positive power of one outgrows every power of those after it.
+pub const exponential_level = 0
+pub const power_level = 1
+pub const log_level = 2
+
+// A product of the levels, each raised to its exponent. `n^2 log n` is [0, 2, 1]. The last exponent
+// is never zero, so `==` compares values.
+pub type Rate { pub readonly exponents: List<Exponent> }
+
+pub fn Rate.new(take exponents: List<Exponent>) -> Rate {
+  last = exponents.find_last_where(power => not power.is_zero()) else -1
+  exponents.truncate(last + 1)
+  Rate { exponents }
+}
+
+pub fn Rate.constant() -> Rate { Rate { exponents: [] } }
+
+pub fn Rate.single(level: Size, take power: Exponent) -> Rate {
+  Rate(List.filled(level, Exponent(0)) + [power])
+}
+
+pub fn Rate.at(self, level: Size) -> Exponent { @exponents.get(level) else Exponent(0) }
+pub fn Rate.is_constant(self) -> Bool { @exponents.is_empty() }
+
+// Returns the level that decides whether the rate grows, or none if it's constant.
+pub fn Rate.leading_level(self) -> Size? { @exponents.find_where(power => not power.is_zero()) }
+
+// Returns -1, 0 or 1, as the rate shrinks, stays constant or grows.
+pub fn Rate.sign(self) -> Int { sign_of(@exponents) }
+
+fn sign_of(exponents: [Exponent]) -> Int {
+  leading = exponents.first_where(power => not power.is_zero()) else return 0
+  leading.sign()
+}
+
+// Returns -1, 0 or 1, as this rate is slower than, the same as or faster than the other.
+pub fn Rate.compare(self, other: Rate) -> Int {
+  common = min(@exponents.size, other.exponents.size)
+  for level in 0..common {
+    order = @exponents[level].compare(other.exponents[level])
+    if order != 0 { return order }
+  }
+
+  sign_of(@exponents[common..]) - sign_of(other.exponents[common..])
+}
+
+pub fn Rate.times(self, other: Rate) -> Rate {
+  levels = max(@exponents.size, other.exponents.size)
+  Rate(List.filled_by(levels, level => @at(level).plus(other.at(level))))
+}
+
+pub fn Rate.inverse(self) -> Rate { Rate { exponents: @exponents.map(power => power.negated()) } }
+pub fn Rate.over(self, other: Rate) -> Rate { @times(other.inverse()) }

@@ -1,0 +1,36 @@
+// A product of powers, logarithms and exponentials of sizes, such as `n^2 2^k log m`.
+
+import /numbers/sparse
+import ./rate { Rate }
+
+// The sizes are in order, and no rate is constant, so `==` compares values.
+pub type Term { pub readonly rates: List<(Text, Rate)> }
+
+// Multiplies the rates.
+pub fn Term.new(take rates: List<(Text, Rate)>) -> Term {
+  Term { rates: sparse.collect(rates, (a, b) => a.times(b), product => product.is_constant()) }
+}
+
+pub fn Term.constant() -> Term { Term { rates: [] } }
+pub fn Term.single(take size: Text, take growth: Rate) -> Term { Term([(size, growth)]) }
+pub fn Term.has(self, size: Str) -> Bool { @rates.any(entry => entry.0 == size) }
+pub fn Term.times(self, other: Term) -> Term { Term(@rates + other.rates) }
+
+// Returns -1, 0 or 1, as this term is slower than, the same as or faster than the other, when only
+// one size grows.
+pub fn Term.compare_in(self, size: Str, other: Term) -> Int {
+  mine = @rates.first_where(entry => entry.0 == size)
+  theirs = other.rates.first_where(entry => entry.0 == size)
+  match (mine, theirs) {
+    (some(a), some(b)) => a.1.compare(b.1)
+    (some(a), none) => a.1.sign()
+    (none, some(b)) => -b.1.sign()
+    (none, none) => 0
+  }
+}
+
+// Returns whether the other term grows at least as fast, however the sizes vary.
+pub fn Term.is_within(self, other: Term) -> Bool {
+  @rates.all(entry => @compare_in(entry.0, other) <= 0)
+    and other.rates.all(entry => @has(entry.0) or entry.1.sign() > 0)
+}
