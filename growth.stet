@@ -31,6 +31,19 @@ pub Cost is Shown {
   fn text(self) -> Text { "O({@formula()})" }
 }
 
+// Why there's no answer. The package refuses rather than give a bound that isn't tight.
+pub type Refusal = sum_in_denominator | log_of_quotient | irrational_product
+
+pub Refusal is Shown {
+  fn text(self) -> Text {
+    match self {
+      :sum_in_denominator => "can't divide by a sum, as in 1 / (m + n)"
+      :log_of_quotient => "can't take the logarithm of one size over another, as in log(n / m)"
+      :irrational_product => "can't multiply two irrational exponents, such as log_2(3)"
+    }
+  }
+}
+
 // Returns the cost as it's printed, but without the `O( )`.
 pub fn Cost.formula(self) -> Text { printing.sum_text(@terms) }
 
@@ -59,6 +72,54 @@ pub fn Cost.times(self, other: Cost) -> Cost {
   }
 
   total(products)
+}
+
+// Divides by a cost that has only one term.
+pub fn Cost.over(self, divisor: Cost) -> Cost fails Refusal { @times(divisor.power(-1)) }
+
+// Raises the cost to a fraction, so `power(1, 2)` is its square root. A whole power of a sum is
+// multiplied out as `times` would, so limit one that comes from outside.
+pub fn Cost.power(self, numerator: Int, denominator: Positive = 1) -> Cost fails Refusal {
+  @raised(Exponent(numerator, denominator))
+}
+
+fn Cost.raised(self, power: Exponent) -> Cost fails Refusal {
+  if @terms.size > 1 {
+    if power.sign() < 0 { fail :sum_in_denominator }
+    if power.to_int() is some(count) { return @multiplied_out(count) }
+  }
+
+  // A sum is within a constant factor of its largest term.
+  var powers = Set<Term>()
+  for base in @terms { powers.put(base.raised(power) else fail :irrational_product) }
+  total(powers)
+}
+
+fn Cost.multiplied_out(self, count: Int) -> Cost {
+  var product = constant(), square = copy self, rest = count
+  while rest > 0 {
+    if rest % 2 == 1 { product = product.times(square) }
+    rest /= 2
+    if rest > 0 { square = square.times(square) }
+  }
+
+  product
+}
+
+// Returns the cost's logarithm, which is never less than O(1).
+pub fn Cost.log(self) -> Cost fails Refusal {
+  var logs = Set.of([Term.constant()])
+  for product in @terms {
+    if product.is_within(Term.constant()) { continue }
+
+    for (name, growth) in product.rates {
+      if growth.sign() < 0 { fail :log_of_quotient }
+      level = growth.leading_level() else panic("a term has no constant rate")
+      logs.put(factor(name, level + 1, Exponent(1)))
+    }
+  }
+
+  total(logs)
 }
 
 fn factor(name: Str, level: Size, power: Exponent) -> Term {

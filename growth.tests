@@ -26,3 +26,32 @@ test "the bases of exponentials multiply" {
   expect doubling.times(exponential(Fraction(1, 2), "n")) == constant()
   expect exponential(Fraction(1), "n") == constant()
 }
+
+test "powers and quotients are printed tidily" {
+  (n, m) = (size("n"), size("m"))
+  expect n.power(1, 2).formula() == "sqrt(n)"
+  expect n.power(3, 2).times(m.power(2, 3)).formula() == "m^(2/3) n^1.5"
+  expect n.power(-2).formula() == "1 / n^2"
+  expect n.power(3).over(m.times(log("n"))).formula() == "n^3 / (m log n)"
+  expect log("n").power(3, 2).times(log("n").log().power(2)).formula()
+    == "(log n)^1.5 (log log n)^2"
+  expect exponential(Fraction(9), "n").power(1, 2).formula() == "3^n"
+}
+
+test "a sum can be raised to any power that isn't negative" {
+  both = size("n").plus(size("m"))
+  expect both.power(0) == constant()
+  expect both.power(3) == both.times(both).times(both)
+  expect both.power(1, 2).formula() == "sqrt(m) + sqrt(n)"
+  expect size("n").over(both) fails :sum_in_denominator
+}
+
+test "a logarithm keeps the leading factor of each size" {
+  (n, m) = (size("n"), size("m"))
+  expect n.power(5).over(log("n")).log() == log("n")
+  expect n.times(m).log().formula() == "log m + log n"
+  expect n.plus(m).log() == n.times(m).log()
+  expect exponential(Fraction(3), "n").times(m).log().formula() == "n + log m"
+  expect constant().log() == constant() and n.power(-1).log() == constant()
+  expect n.over(m).log() fails :log_of_quotient
+}

@@ -56,3 +56,10 @@ pub fn Rate.times(self, other: Rate) -> Rate {
 
 pub fn Rate.inverse(self) -> Rate { Rate { exponents: @exponents.map(power => power.negated()) } }
 pub fn Rate.over(self, other: Rate) -> Rate { @times(other.inverse()) }
+
+// Returns none if that would multiply two irrational exponents.
+pub fn Rate.raised(self, power: Exponent) -> Rate? {
+  var exponents = List<Exponent>()
+  for own in @exponents { exponents.push(try own.times(power)) }
+  Rate(exponents)
+}

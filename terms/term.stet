@@ -1,5 +1,6 @@
 // A product of powers, logarithms and exponentials of sizes, such as `n^2 2^k log m`.
 
+import /numbers/exponent { Exponent }
 import /numbers/sparse
 import ./rate { Rate }
 
@@ -15,6 +16,13 @@ pub fn Term.constant() -> Term { Term { rates: [] } }
 pub fn Term.single(take size: Text, take growth: Rate) -> Term { Term([(size, growth)]) }
 pub fn Term.has(self, size: Str) -> Bool { @rates.any(entry => entry.0 == size) }
 pub fn Term.times(self, other: Term) -> Term { Term(@rates + other.rates) }
+
+// Returns none if that would multiply two irrational exponents.
+pub fn Term.raised(self, power: Exponent) -> Term? {
+  var rates = List<(Text, Rate)>()
+  for (size, growth) in @rates { rates.push((size, try growth.raised(power))) }
+  Term(rates)
+}
 
 // Returns -1, 0 or 1, as this term is slower than, the same as or faster than the other, when only
 // one size grows.
