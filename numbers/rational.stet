@@ -11,6 +11,11 @@ pub fn Rational.new(numerator: Int, denominator: Int = 1) -> Rational {
   reduced(Integer.from_int(numerator), Integer.from_int(denominator))
 }
 
+// Returns `digits / 10^places`.
+pub fn Rational.from_decimal(take digits: Integer, places: Size) -> Rational {
+  reduced(digits, Integer.from_int(10).pow(places))
+}
+
 fn reduced(take numerator: Integer, take denominator: Integer) -> Rational {
   if denominator.to_int() == 1 { return Rational { numerator, denominator } }
 

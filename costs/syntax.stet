@@ -1,0 +1,172 @@
+// Reads a formula, such as `n^2 log n + 2^(k/2)`, into a tree.
+
+import big { Integer }
+import scan { Scanner }
+
+import /numbers/rational { Rational }
+import /terms/names { is_log, is_name, is_word_char }
+
+// `at` is where the formula starts in the text, for errors.
+pub data Formula { at: Size, shape: Shape }
+
+pub type Shape =
+  | number(Rational)
+  | size(Text)
+  | sum(List<Formula>)
+  | product(List<Formula>)
+  | negated(Formula)
+  | inverse(Formula)
+  | power(Formula, Formula)
+  | log(Rational?, Formula)
+
+const digits = ascii_set("0123456789")
+
+// The formula may be wrapped in `O( )`.
+pub fn parse(text: Str) -> Formula {
+  var input = scan.new(text)
+  formula = if input.eat_token("O(") { read_group(edit input) } else { read_sum(edit input) }
+  input.expect_end()
+  formula
+}
+
+fn read_sum(edit input: Scanner) -> Formula {
+  var parts = List.filled(1, read_product(edit input))
+  loop {
+    if input.eat_token("+") or input.skip_to_token() == '-' {
+      parts.push(read_product(edit input))
+    } else {
+      return if parts is [only] { only } else { Formula { at: parts[0].at, shape: :sum(parts) } }
+    }
+  }
+}
+
+fn read_product(edit input: Scanner) -> Formula {
+  var parts = List.filled(1, read_power(edit input))
+  loop {
+    if input.eat_token("*") {
+      parts.push(read_power(edit input))
+    } else if input.eat_token("/") {
+      divisor = read_power(edit input)
+      parts.push(Formula { at: divisor.at, shape: :inverse(divisor) })
+    } else if input.peek() is some(next) and (next == '(' or is_word_char(next)) {
+      // People write `n / p log n` for both `(n / p) log n` and `n / (p log n)`.
+      if parts[parts.size - 1].shape is :inverse(_) {
+        fail input.error("use parentheses to show where the divisor ends")
+      }
+
+      parts.push(read_power(edit input))
+    } else {
+      return if parts is [only] {
+        only
+      } else {
+        Formula { at: parts[0].at, shape: :product(parts) }
+      }
+    }
+  }
+}
+
+fn read_power(edit input: Scanner) -> Formula {
+  max_depth 100  // This keeps a formula from overflowing the stack.
+
+  _ = input.skip_to_token()
+  at = input.offset()
+  if input.eat("-") {
+    return Formula { at, shape: :negated(read_power(edit input)) }
+  }
+
+  base = read_operand(edit input)
+  if not input.eat_token("^") { return base }
+
+  power = read_power(edit input)
+
+  // `2^2n` would be read as 4 n, which is unlikely to be what's meant.
+  is_constant = base.shape is :number(_) and power.shape is :number(_)
+  if is_constant and input.peek() is some(next) and is_word_char(next) {
+    fail input.error("use parentheses to show where the exponent ends")
+  }
+
+  Formula { at, shape: :power(base, power) }
+}
+
+fn read_operand(edit input: Scanner) -> Formula {
+  at = input.offset()
+  if input.eat("(") { return read_group(edit input) }
+  if read_number(edit input) is some(value) { return Formula { at, shape: :number(value) } }
+
+  var ahead = copy input
+  word = ahead.eat_chars_while(is_word_char)
+  if is_log(word) { return read_log(edit input) }
+
+  input = ahead
+  if word == "sqrt" {
+    half = Formula { at, shape: :number(Rational(1, 2)) }
+    return Formula { at, shape: :power(read_argument(edit input), half) }
+  }
+
+  if not is_name(word) { fail input.error_at(at, "expected a size or a number") }
+
+  // Reading `exp(n)` as a product of two sizes would give a wrong answer silently.
+  if input.peek() == '(' { fail input.error_at(at, "there's no function named {word}") }
+  Formula { at, shape: :size(word) }
+}
+
+// Reads what follows an opening parenthesis.
+fn read_group(edit input: Scanner) -> Formula {
+  inner = read_sum(edit input)
+  input.expect_token(")")
+  inner
+}
+
+// Reads a logarithm, such as `log n`, `log^2 n` or `log_1.5(3)`.
+fn read_log(edit input: Scanner) -> Formula {
+  at = input.offset()
+  base = read_log_base(edit input)
+  if base is some(value) and value.compare(Rational(1)) <= 0 {
+    fail input.error_at(at, "a logarithm's base has to be over 1")
+  }
+
+  if not input.eat_token("^") {
+    return Formula { at, shape: :log(base, read_argument(edit input)) }
+  }
+
+  power = read_power(edit input)
+  log = Formula { at, shape: :log(base, read_argument(edit input)) }
+  Formula { at, shape: :power(log, power) }
+}
+
+// Reads a logarithm's name, and returns its base if that's given and is a fraction.
+fn read_log_base(edit input: Scanner) -> Rational? {
+  if input.eat("ln") { return none }
+  if input.eat("lg") { return Rational(2) }
+  if not input.eat("log_(") {
+    _ = input.eat("log_") or input.eat("log")
+    return read_number(edit input)
+  }
+
+  numerator = read_number(edit input) else fail input.error("expected a number")
+  denominator = if input.eat("/") { read_number(edit input) } else { Rational(1) }
+  input.expect_token(")")
+  if denominator is some(value) and not value.is_zero() { return numerator.over(value) }
+  fail input.error("a logarithm's base has to be a fraction")
+}
+
+// A function takes what's in parentheses, or else the one factor that follows it.
+fn read_argument(edit input: Scanner) -> Formula {
+  if input.eat_token("(") { return read_group(edit input) }
+
+  // `log 2n` would be read as `log(2) n`.
+  if input.peek() is some('0'..='9') { fail input.error("put this argument in parentheses") }
+  read_power(edit input)
+}
+
+// Reads a decimal number, if one comes next.
+fn read_number(edit input: Scanner) -> Rational? {
+  at = input.offset()
+  whole = input.eat_while(digits)
+  if whole.is_empty() { return none }
+
+  places = if input.eat(".") { input.eat_while(digits) } else { "" }
+  numerator = Integer.parse_decimal(whole + places)
+    else fail input.error_at(at, "a number can't have over {big.max_decimal_digits} digits")
+  Rational.from_decimal(numerator, places.size)
+}
