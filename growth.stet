@@ -5,12 +5,18 @@
 
 pub module
 
+part costs/parsing
+
+import scan
+
+import ./costs/linear
+import ./costs/syntax { Formula }
 import ./numbers/exponent { Exponent }
+import ./numbers/primes
 import ./terms/names
 import ./terms/printing
 import ./terms/rate { Rate, exponential_level, log_level, power_level }
 import ./terms/term { Term }
-import ./numbers/primes
 
 // A size's name: a letter followed by letters, digits and underscores, other than `sqrt` or a name
 // for `log`. Check one that comes from outside with `Name.of`.

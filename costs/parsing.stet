@@ -1,0 +1,65 @@
+// Turns a formula's text into a Cost.
+
+part of growth
+
+// Has a `message`, and the `offset`, `line` and `column` of the problem.
+pub type ParseError = scan.ParseError
+
+// Reads a cost such as `n^2 log n + 2^k`, with or without `O( )` around it.
+pub fn parse(text: Str) -> Cost fails ParseError {
+  source = scan.new(text)
+  formula = syntax.parse(text) catch TooDeep(_) {
+    fail source.error("a formula can't be nested over 100 deep")
+  }
+
+  cost_of(formula, source)
+}
+
+fn cost_of(formula: Formula, source: scan.Scanner) -> Cost fails ParseError {
+  {
+    match formula.shape {
+      :number(value) if value.is_zero() => fail source.error_at(formula.at, "a cost can't be zero")
+      :number(_) => constant()
+      :size(name) => size(name)
+      :sum(parts) => {
+        var terms = Set<Term>()
+        for part in parts { terms.add_all(cost_of(part, source).terms) }
+        total(terms)
+      }
+      :product(parts) => {
+        var product = constant()
+        for part in parts { product = product.times(cost_of(part, source)) }
+        product
+      }
+      // A difference depends on the constants that a cost leaves out.
+      :negated(_) => fail source.error_at(formula.at, "a cost can't be subtracted")
+      :inverse(inner) => cost_of(inner, source).power(-1)
+      :power(base, power) => {
+        value = linear.evaluate(power) else fail source.error_at(power.at, bad_exponent)
+        if value.multiples.is_empty() {
+          cost_of(base, source).raised(value.constant)
+        } else {
+          exponential_of(base, value) else fail source.error_at(base.at, bad_base)
+        }
+      }
+      :log(_, inner) => cost_of(inner, source).log()
+    }
+  } catch Refusal(refusal) {
+    fail source.error_at(formula.at, "{refusal}")
+  }
+}
+
+const bad_exponent = "expected an exponent such as 2, (1/3), log_2(7), n or (n/2 + k)"
+const bad_base = "an exponential's base has to be a positive number, of up to 18 digits"
+
+// Returns none if the base isn't a Fraction.
+fn exponential_of(base: Formula, power: linear.Linear) -> Cost? fails Refusal {
+  fraction = try (try linear.evaluate(base)).to_fraction()
+
+  var product = constant()
+  for (name, weight) in power.multiples {
+    product = product.times(exponential(fraction, name).raised(weight))
+  }
+
+  product
+}

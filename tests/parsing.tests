@@ -1,0 +1,77 @@
+import growth { Fraction, ParseError, constant, exponential, log, parse, size }
+
+fn tidied(text: Str) -> Text {
+  parse(text).formula() catch error { "{error.column}: {error.message}" }
+}
+
+test "a formula means what the same calls do" {
+  built = size("n").power(2).times(log("n")).plus(exponential(Fraction(3, 2), "k"))
+  expect parse(each("n^2 log n + 1.5^k", "O((3/2)^k + 7 n * n * lg(n) + 12)")) == built
+  expect parse("42") == constant()
+}
+
+test "constants are dropped everywhere but in exponents" {
+  expect tidied("3 (n + 1)^2 / 2") == "n^2"
+  expect tidied("log(5 m n^3)") == "log m + log n"
+  expect tidied("2^(n + 1)") == "2^n"
+  expect tidied("2^(2n - k)") == "4^n / 2^k"
+  expect tidied("n^log_2(8) + n^log_4(49)") == "n^3"
+  expect tidied("(2^n)^log_2(3)") == "3^n"
+}
+
+test "what a cost can't hold is refused, at its place in the text" {
+  expect tidied("n - m") == "3: a cost can't be subtracted"
+  expect tidied("n + 0 m") == "5: a cost can't be zero"
+  expect tidied("k / (m + n)") == "6: can't divide by a sum, as in 1 / (m + n)"
+  expect tidied("n log(n / b)").starts_with("3: can't take the logarithm of one size over another")
+  expect tidied("(n^lg(3))^lg(7)").starts_with("1: can't multiply two irrational exponents")
+  expect tidied(each("n^k", "0^n", "(-2)^n", "99999999999999999999^n")).contains("base has to be")
+  expect tidied(each("2^(n^2)", "2^(m n)", "2^log n", "n^(1/0)", "n^log(3)", "n^lg(0)"))
+    .contains("expected an exponent")
+  expect tidied("(".repeat(500)) == "1: a formula can't be nested over 100 deep"
+}
+
+const bases = ["n", "m", "log n", "log m", "log log n", "2^n", "3^n", "1.1^m", "(4/3)^n"]
+
+const powers = [
+  "1", "2", "-1", "0.5", "(-2/3)", "0.3", "1000", "lg(3)", "log_3(5)", "-log_(4/3)(2)",
+]
+
+type Factor { base: Int where 0 <= it < 9, power: Int where 0 <= it < 10, starts_term: Bool }
+
+test "a printed cost reads back as itself" (factors: [Factor; 7]) {
+  var text = "1"
+  for factor in factors {
+    written = " ({bases[factor.base]})^{powers[factor.power]}"
+
+    // The last three bases, and the last three powers, have irrational exponents.
+    if factor.base >= 6 and factor.power >= 7 {
+      expect tidied(written).contains("can't multiply two irrational exponents")
+      continue
+    }
+
+    if factor.starts_term { text.add(" +") }
+    text.add(written)
+  }
+
+  cost = parse(text)
+  expect parse("{cost}") == cost
+}
+
+const tokens = [
+  "n", "m", "0", "2", "1.5", "log", "_", "sqrt", "^", "/", "*", "+", "-", "(", ")", " ",
+]
+
+type Token = Int where 0 <= it < 16
+
+test "any run of tokens is read or refused" (picks: [Token; 6]) {
+  for length in 1..=picks.size {
+    text = picks[..length].map(pick => tokens[pick]).join("")
+    cost = parse(text) catch error {
+      expect error.offset <= text.size
+      continue
+    }
+
+    expect parse("{cost}") == cost
+  }
+}
