@@ -13,6 +13,7 @@ import ./costs/linear
 import ./costs/syntax { Formula }
 import ./numbers/exponent { Exponent }
 import ./numbers/primes
+import ./ranking/escape
 import ./terms/names
 import ./terms/printing
 import ./terms/rate { Rate, exponential_level, log_level, power_level }
@@ -36,6 +37,13 @@ Cost is Equal
 pub Cost is Shown {
   fn text(self) -> Text { "O({@formula()})" }
 }
+
+// How one cost compares with another.
+// - `grows_slower`: it's O(the other), but the other isn't O(it).
+// - `same`: each is O(the other).
+// - `grows_faster`: the other is O(it), but it isn't O(the other).
+// - `incomparable`: neither is O(the other), so the sizes decide which is larger.
+pub type Ranking = grows_slower | same | grows_faster | incomparable
 
 // Why there's no answer. The package refuses rather than give a bound that isn't tight.
 pub type Refusal = sum_in_denominator | log_of_quotient | irrational_product
@@ -126,6 +134,20 @@ pub fn Cost.log(self) -> Cost fails Refusal {
   }
 
   total(logs)
+}
+
+// Returns whether this cost is O(the other).
+pub fn Cost.is_within(self, other: Cost) -> Bool {
+  @terms.all(product => escape.is_bounded(product, other.terms))
+}
+
+pub fn Cost.compare(self, other: Cost) -> Ranking {
+  match (@is_within(other), other.is_within(self)) {
+    (true, true) => :same
+    (true, false) => :grows_slower
+    (false, true) => :grows_faster
+    (false, false) => :incomparable
+  }
 }
 
 fn factor(name: Str, level: Size, power: Exponent) -> Term {

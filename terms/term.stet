@@ -17,6 +17,15 @@ pub fn Term.single(take size: Text, take growth: Rate) -> Term { Term([(size, gr
 pub fn Term.has(self, size: Str) -> Bool { @rates.any(entry => entry.0 == size) }
 pub fn Term.times(self, other: Term) -> Term { Term(@rates + other.rates) }
 
+pub fn Term.over(self, other: Term) -> Term {
+  Term(@rates + other.rates.map(((size, growth)) => (size, growth.inverse())))
+}
+
+pub fn Term.rate_of(self, size: Str) -> Rate {
+  (_, growth) = @rates.first_where(entry => entry.0 == size) else return Rate.constant()
+  growth
+}
+
 // Returns none if that would multiply two irrational exponents.
 pub fn Term.raised(self, power: Exponent) -> Term? {
   var rates = List<(Text, Rate)>()
