@@ -13,6 +13,8 @@ import ./costs/linear
 import ./costs/syntax { Formula }
 import ./numbers/exponent { Exponent }
 import ./numbers/primes
+import ./ranking/assumptions
+import ./ranking/dominance
 import ./ranking/escape
 import ./terms/names
 import ./terms/printing
@@ -28,6 +30,10 @@ pub type Positive = primes.Positive
 
 // A positive fraction, written as `Fraction(2)` or `Fraction(3, 2)`.
 pub type Fraction = exponent.Fraction
+
+// Statements that one size never exceeds another. Start with `at_most`, or `Assumptions()` for
+// none.
+pub type Assumptions = assumptions.Assumptions
 
 // A sum of terms with no constant factors, in which no term grows at least as fast as another.
 pub type Cost { terms: Set<Term> }
@@ -73,6 +79,11 @@ pub fn log(name: Name) -> Cost { single(factor(name, log_level, Exponent(1))) }
 // Returns O(base^n), for the size n.
 pub fn exponential(base: Fraction, name: Name) -> Cost {
   single(factor(name, exponential_level, Exponent.log(Fraction(2), base)))
+}
+
+// Assumes that one size never exceeds another. Add more with `and_at_most`.
+pub fn at_most(smaller: Name, larger: Name) -> Assumptions {
+  Assumptions().and_at_most(smaller, larger)
 }
 
 // Returns the cost of doing both.
@@ -136,13 +147,16 @@ pub fn Cost.log(self) -> Cost fails Refusal {
   total(logs)
 }
 
+// Drops the terms that the assumptions make redundant. The result is only right where they hold.
+pub fn Cost.simplified(self, given: Assumptions) -> Cost { total(@terms, given) }
+
 // Returns whether this cost is O(the other).
-pub fn Cost.is_within(self, other: Cost) -> Bool {
-  @terms.all(product => escape.is_bounded(product, other.terms))
+pub fn Cost.is_within(self, other: Cost, given: Assumptions = Assumptions()) -> Bool {
+  @terms.all(product => escape.is_bounded(product, other.terms, given))
 }
 
-pub fn Cost.compare(self, other: Cost) -> Ranking {
-  match (@is_within(other), other.is_within(self)) {
+pub fn Cost.compare(self, other: Cost, given: Assumptions = Assumptions()) -> Ranking {
+  match (@is_within(other, given), other.is_within(self, given)) {
     (true, true) => :same
     (true, false) => :grows_slower
     (false, true) => :grows_faster
@@ -157,8 +171,13 @@ fn factor(name: Str, level: Size, power: Exponent) -> Term {
 fn single(only: Term) -> Cost { Cost { terms: Set.of([only]) } }
 
 // This is the only place where terms are dropped.
-fn total(terms: Set<Term>) -> Cost {
-  Cost {
-    terms: terms.filter(kept => not terms.any(other => kept.is_within(other) and other != kept)),
-  }
+fn total(terms: Set<Term>, given: Assumptions = Assumptions()) -> Cost {
+  Cost { terms: terms.filter(kept => not terms.any(other => displaces(other, kept, given))) }
+}
+
+// If two sizes never exceed each other, different terms can grow equally fast, and one has to stay.
+fn displaces(winner: Term, loser: Term, given: Assumptions) -> Bool {
+  dominance.is_within(loser, winner, given)
+    and winner != loser
+    and (not dominance.is_within(winner, loser, given) or winner.comes_before(loser))
 }

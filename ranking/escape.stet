@@ -22,19 +22,22 @@
 import /numbers/exponent { Exponent }
 import /numbers/log_polynomial { LogPolynomial }
 import /terms/term { Term }
+import ./assumptions { Assumptions }
 import ./cone { Vector, dot }
+import ./dominance
 
 // Returns whether the challenger is O(the sum of the rivals).
-pub fn is_bounded(challenger: Term, rivals: Set<Term>) -> Bool {
-  if rivals.has(challenger) or rivals.any(rival => challenger.is_within(rival)) { return true }
-  rivals.size > 1 and not can_escape(challenger, rivals)
+pub fn is_bounded(challenger: Term, rivals: Set<Term>, given: Assumptions) -> Bool {
+  rivals.has(challenger)
+    or rivals.any(rival => dominance.is_within(challenger, rival, given))
+    or (rivals.size > 1 and not can_escape(challenger, rivals, given))
 }
 
-fn can_escape(challenger: Term, rivals: Set<Term>) -> Bool {
+fn can_escape(challenger: Term, rivals: Set<Term>, given: Assumptions) -> Bool {
   ratios = rivals.map(rival => challenger.over(rival))
   axes = Axes(challenger, ratios)
 
-  var pending = List.filled(1, axes.first_case(ratios))
+  var pending = List.filled(1, axes.first_case(ratios, given))
   while pending.pop() is some(case) {
     path = case.find_path(axes.count()) else continue
     (a, b) = axes.find_mismatch(path) else return true
@@ -98,8 +101,9 @@ fn Axes.log_form(self, ratio: Term) -> Vector {
   exponent.clear_denominators(powers)
 }
 
-// Says that every ratio and every axis goes to infinity, and that an axis outgrows its logarithm.
-fn Axes.first_case(self, ratios: [Term]) -> Case {
+// Says that every ratio and every axis goes to infinity, that an axis outgrows its logarithm, and
+// that the assumptions hold.
+fn Axes.first_case(self, ratios: [Term], given: Assumptions) -> Case {
   var case = Case {
     limits: ratios.map(ratio => Limit { form: @log_form(ratio), must_diverge: true }),
   }
@@ -107,6 +111,17 @@ fn Axes.first_case(self, ratios: [Term]) -> Case {
   for axis in 0..@count() {
     case.limits.push(Limit { form: @unit(axis), must_diverge: true })
     if @has_log(axis) { case.outgrows.push((axis, axis + 1)) }
+  }
+
+  for a, smaller in @sizes {
+    for b, larger in @sizes {
+      if a == b or not given.is_at_most(smaller, larger) { continue }
+
+      for step in 0..@depth {
+        form = @difference(b * @depth + step, a * @depth + step)
+        case.limits.push(Limit { form, must_diverge: false })
+      }
+    }
   }
 
   case

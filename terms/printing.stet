@@ -8,7 +8,7 @@ import ./term { Term }
 // Puts the terms that are fastest when all sizes are equal first, as in `m^2 + m n + n^2 + k`.
 pub fn sum_text(terms: Set<Term>) -> Text {
   var ordered = terms.map(product => (overall_rate(product), product))
-  ordered.sort_with(comes_before)
+  ordered.sort_with((a, b) => if a.0 == b.0 { a.1.comes_before(b.1) } else { a.0.compare(b.0) > 0 })
   ordered.map(entry => term_text(entry.1)).join(" + ")
 }
 
@@ -16,19 +16,6 @@ fn overall_rate(product: Term) -> Rate {
   var overall = Rate.constant()
   for (_, growth) in product.rates { overall = overall.times(growth) }
   overall
-}
-
-// Two different terms never tie, since they differ in some size.
-fn comes_before(a: (Rate, Term), b: (Rate, Term)) -> Bool {
-  if a.0 != b.0 { return a.0.compare(b.0) > 0 }
-
-  sizes = a.1.rates.map(entry => entry.0) + b.1.rates.map(entry => entry.0)
-  for size in sizes.sorted() {
-    order = a.1.compare_in(size, b.1)
-    if order != 0 { return order > 0 }
-  }
-
-  false
 }
 
 type Factor { size: Str, level: Size, power: Exponent }

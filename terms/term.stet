@@ -51,3 +51,8 @@ pub fn Term.is_within(self, other: Term) -> Bool {
   @rates.all(entry => @compare_in(entry.0, other) <= 0)
     and other.rates.all(entry => @has(entry.0) or entry.1.sign() > 0)
 }
+
+// Breaks ties, in favor of the term that's faster in the first size by name where they differ.
+pub fn Term.comes_before(self, other: Term) -> Bool {
+  @over(other).rates.first() is some((_, growth)) and growth.sign() > 0
+}
