@@ -5,7 +5,7 @@
 
 pub module
 
-part costs/parsing
+part costs/parsing, costs/substitution
 
 import scan
 
@@ -52,7 +52,12 @@ pub Cost is Shown {
 pub type Ranking = grows_slower | same | grows_faster | incomparable
 
 // Why there's no answer. The package refuses rather than give a bound that isn't tight.
-pub type Refusal = sum_in_denominator | log_of_quotient | irrational_product
+pub type Refusal =
+  | sum_in_denominator
+  | log_of_quotient
+  | irrational_product
+  | inexact_exponent
+  | log_base_not_over_one
 
 pub Refusal is Shown {
   fn text(self) -> Text {
@@ -60,6 +65,8 @@ pub Refusal is Shown {
       :sum_in_denominator => "can't divide by a sum, as in 1 / (m + n)"
       :log_of_quotient => "can't take the logarithm of one size over another, as in log(n / m)"
       :irrational_product => "can't multiply two irrational exponents, such as log_2(3)"
+      :inexact_exponent => "an exponential needs an exact amount, since 2^(2 n) isn't O(2^n)"
+      :log_base_not_over_one => "a logarithm's base has to be over 1"
     }
   }
 }

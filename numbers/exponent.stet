@@ -95,6 +95,22 @@ pub fn Exponent.times(self, other: Exponent) -> Exponent? {
   if @logs.is_empty() { other.scaled(@rational) } else { none }
 }
 
+// Multiplies by `log_base(2)`, which turns each `log_2(x)` into `log_base(x)`. Returns none as
+// `times` does, if there are logarithms to other bases.
+pub fn Exponent.times_log_of_two(self, base: Fraction) -> Exponent? {
+  require base.numerator > base.denominator
+
+  log_of_two = Exponent.log(base, Fraction(2))
+  if @logs.any(((logarithm, _)) => logarithm.base != [(2, 1)]) { return @times(log_of_two) }
+
+  var total = log_of_two.scaled(@rational)
+  for (logarithm, weight) in @logs {
+    total = total.plus(Exponent.log(base, Fraction(logarithm.prime)).scaled(weight))
+  }
+
+  total
+}
+
 pub fn Exponent.sign(self) -> Int {
   if @logs.is_empty() { @rational.sign() } else { clear_denominators([self])[0].sign() }
 }

@@ -63,3 +63,7 @@ pub fn Rate.raised(self, power: Exponent) -> Rate? {
   for own in @exponents { exponents.push(try own.times(power)) }
   Rate(exponents)
 }
+
+pub fn Rate.without_exponential(self) -> Rate {
+  @over(Rate.single(exponential_level, @at(exponential_level)))
+}

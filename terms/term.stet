@@ -21,6 +21,10 @@ pub fn Term.over(self, other: Term) -> Term {
   Term(@rates + other.rates.map(((size, growth)) => (size, growth.inverse())))
 }
 
+pub fn Term.without(self, size: Str) -> Term {
+  Term { rates: @rates.filter(entry => entry.0 != size) }
+}
+
 pub fn Term.rate_of(self, size: Str) -> Rate {
   (_, growth) = @rates.first_where(entry => entry.0 == size) else return Rate.constant()
   growth
