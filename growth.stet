@@ -5,7 +5,7 @@
 
 pub module
 
-part costs/parsing, costs/substitution
+part costs/loops, costs/parsing, costs/substitution
 
 import scan
 

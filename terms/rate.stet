@@ -67,3 +67,24 @@ pub fn Rate.raised(self, power: Exponent) -> Rate? {
 pub fn Rate.without_exponential(self) -> Rate {
   @over(Rate.single(exponential_level, @at(exponential_level)))
 }
+
+// Returns the rate of `f(1) + f(2) + … + f(n)`, where this is the rate of f.
+pub fn Rate.summed(self) -> Rate {
+  // A geometric series is about its largest term.
+  steepness = @at(exponential_level).sign()
+  if steepness != 0 {
+    return if steepness > 0 { self } else { Rate.constant() }
+  }
+
+  // This integrates. An exponent of -1 passes on to the next level, since dx / x is d(log x).
+  var sum = copy self, level = power_level
+  loop {
+    sum = sum.times(Rate.single(level, Exponent(1)))
+    direction = sum.at(level).sign()
+    if direction != 0 {
+      return if direction > 0 { sum } else { Rate.constant() }
+    }
+
+    level += 1
+  }
+}
