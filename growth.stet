@@ -5,7 +5,7 @@
 
 pub module
 
-part costs/loops, costs/parsing, costs/substitution
+part costs/loops, costs/parsing, costs/recurrences, costs/substitution
 
 import scan
 
@@ -58,6 +58,8 @@ pub type Refusal =
   | irrational_product
   | inexact_exponent
   | log_base_not_over_one
+  | parts_not_smaller
+  | size_in_base_case
 
 pub Refusal is Shown {
   fn text(self) -> Text {
@@ -67,6 +69,8 @@ pub Refusal is Shown {
       :irrational_product => "can't multiply two irrational exponents, such as log_2(3)"
       :inexact_exponent => "an exponential needs an exact amount, since 2^(2 n) isn't O(2^n)"
       :log_base_not_over_one => "a logarithm's base has to be over 1"
+      :parts_not_smaller => "a recurrence never ends unless its parts are smaller than the whole"
+      :size_in_base_case => "a recurrence's base case can't depend on the size that's split"
     }
   }
 }

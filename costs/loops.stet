@@ -6,7 +6,7 @@ part of growth
 // in the result.
 pub fn Cost.sum_over(self, index: Name, last: Amount, given: Assumptions = Assumptions()) -> Cost
     fails Refusal {
-  @summed(index).substitute(index, last, given)
+  @map_rates(index, growth => growth.summed()).substitute(index, last, given)
 }
 
 // Sums this cost for `index` = 1, 2, 4 and so on up to `last`. A loop that halves its index, or
@@ -17,15 +17,16 @@ pub fn Cost.sum_over_doubling(
   last: Amount,
   given: Assumptions = Assumptions(),
 ) -> Cost fails Refusal {
-  // Each index i stands for the i numbers up to the next. The final one is only about `last`.
-  @over(size(index)).sum_over(index, :about(last.order()), given)
+  // The final index is only within a constant factor of `last`.
+  sum = @map_rates(index, growth => growth.summed_by_doubling())
+  sum.substitute(index, :about(last.order()), given)
 }
 
-// Returns the sum from 1 up to a size, in terms of that size.
-fn Cost.summed(self, index: Str) -> Cost {
-  sums = @terms.map(product => {
-    product.without(index).times(Term.single(index, product.rate_of(index).summed()))
+// Changes how each term grows with one size.
+fn Cost.map_rates(self, name: Str, change: fn(Rate) -> Rate) -> Cost {
+  changed = @terms.map(product => {
+    product.without(name).times(Term.single(name, change(product.rate_of(name))))
   })
 
-  total(Set.of(sums))
+  total(Set.of(changed))
 }

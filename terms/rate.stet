@@ -88,3 +88,11 @@ pub fn Rate.summed(self) -> Rate {
     level += 1
   }
 }
+
+// Returns the rate of `f(1) + f(2) + f(4) + … + f(n)`, where this is the rate of f.
+pub fn Rate.summed_by_doubling(self) -> Rate {
+  if not @at(exponential_level).is_zero() { return @summed() }
+
+  // Without an exponential, f(i) is about the sum of f(j) / j from i to 2 i.
+  @over(Rate.single(power_level, Exponent(1))).summed()
+}

@@ -1,0 +1,75 @@
+import growth { Fraction, Positive, Recurrence, at_most, parse }
+
+import ./measuring { value_at, work_at }
+
+fn split(parts: Positive, divisor: Positive, work: Str) -> Recurrence {
+  Recurrence { size: "n", parts, part_size: Fraction(1, divisor), work: parse(work) }
+}
+
+fn solved(recurrence: Recurrence) -> Text { recurrence.solve().formula() }
+
+test "the textbook's algorithms" {
+  expect solved(split(1, 2, "1")) == "log n"         // Binary search
+  expect solved(split(1, 2, "n")) == "n"             // Quickselect
+  expect solved(split(2, 2, "log n")) == "n"         // Building a heap
+  expect solved(split(2, 2, "n")) == "n log n"       // Merge sort
+  expect solved(split(2, 4, "1")) == "sqrt(n)"       // A query in a k-d tree
+  expect solved(split(3, 2, "n")) == "n^log_2(3)"    // Karatsuba
+  expect solved(split(7, 2, "n^2")) == "n^log_2(7)"  // Strassen
+  expect solved(split(8, 2, "n^2")) == "n^3"
+
+  stooge_sort = Recurrence { ..split(3, 1, "1"), part_size: Fraction(2, 3) }
+  expect solved(stooge_sort) == "n^log_1.5(3)"
+}
+
+test "the gaps in the master theorem" {
+  expect solved(split(2, 2, "n log log n")) == "n log n log log n"
+  expect solved(split(2, 2, "n / sqrt(log n)")) == "n sqrt(log n)"
+  expect solved(split(2, 2, "n / log n")) == "n log log n"
+  expect solved(split(2, 2, "n / log^2 n")) == "n"
+  expect solved(split(2, 2, "2^n")) == "2^n"
+  expect solved(split(2, 2, "1 / 2^n")) == "n"
+}
+
+test "work is compared exactly with the number of leaves" {
+  expect solved(split(9, 4, "n^log_2(3)")) == "n^log_2(3) log n"
+  expect solved(split(3, 2, "n^1.58496250072115618145")) == "n^log_2(3)"
+  expect solved(split(3, 2, "n^1.58496250072115618146")) == "n^1.58496250072115618146"
+}
+
+test "other sizes are paid for in every part" {
+  expect solved(split(2, 2, "n + m")) == "m n + n log n"
+  expect solved(Recurrence { ..split(2, 2, "n"), base_case: parse("k^2") }) == "k^2 n + n log n"
+
+  // The small parts still cost m each, so `n + m` mustn't become `n` first.
+  expect split(1, 2, "n + m").solve(at_most("m", "n")).formula() == "m log n + n"
+  expect split(1, 2, "n^2 + m").solve(at_most("m", "n")).formula() == "n^2"
+}
+
+test "a recurrence with no meaning is refused" {
+  expect solved(split(2, 1, "n")) fails :parts_not_smaller
+  expect solved(Recurrence { ..split(2, 2, "n"), base_case: parse("n") }) fails :size_in_base_case
+}
+
+// Between these sizes, an answer that's off by even log log n would drift by a fifth.
+test "a solution keeps pace with the recursion that it describes" {
+  (parts, divisor) = (each(1, 2, 3, 4), each(2, 4))
+  (power, logs) = (each(0.0, 0.5, 1.0, 2.0), each(-2..3))
+  cost = split(parts, divisor, "n^{power} (log n)^{logs}").solve()
+  powers: List<(Text, F64)> = [
+    ("{power}", power),
+    ("log_{divisor}({parts})", F64(parts).ln() / F64(divisor).ln()),
+  ]
+
+  ratios = [1e35, 1e140].map(limit => {
+    var n = 1.0, counted = 1.0
+    while n < limit {
+      n *= F64(divisor)
+      counted = F64(parts) * counted + work_at(n, power, logs)
+    }
+
+    counted / value_at(cost, powers, n)
+  })
+
+  expect 0.85 < ratios[1] / ratios[0] < 1.15
+}
