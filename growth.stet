@@ -5,7 +5,7 @@
 
 pub module
 
-part costs/loops, costs/parsing, costs/recurrences, costs/substitution
+part costs/laws, costs/loops, costs/parsing, costs/recurrences, costs/substitution
 
 import scan
 
@@ -37,6 +37,9 @@ pub type Assumptions = assumptions.Assumptions
 
 // A sum of terms with no constant factors, in which no term grows at least as fast as another.
 pub type Cost { terms: Set<Term> }
+  claim every kept in @terms {
+    every other in @terms { not displaces(other, kept, Assumptions()) }
+  }
 
 Cost is Equal
 
@@ -98,7 +101,19 @@ pub fn at_most(smaller: Name, larger: Name) -> Assumptions {
 }
 
 // Returns the cost of doing both.
-pub fn Cost.plus(self, other: Cost) -> Cost { total(@terms.union(other.terms)) }
+pub fn Cost.plus(self, other: Cost) -> Cost {
+  claim every product: Term {
+    result.terms.has(product) == belongs_in_sum(product, self, other)
+  }
+
+  total(@terms.union(other.terms))
+}
+
+spec fn belongs_in_sum(product: Term, a: Cost, b: Cost) -> Bool {
+  (a.terms.has(product) or b.terms.has(product))
+    and every rival in a.terms { not displaces(rival, product, Assumptions()) }
+    and every rival in b.terms { not displaces(rival, product, Assumptions()) }
+}
 
 // Returns the cost of doing one for each step of the other.
 pub fn Cost.times(self, other: Cost) -> Cost {
@@ -159,7 +174,9 @@ pub fn Cost.log(self) -> Cost fails Refusal {
 }
 
 // Drops the terms that the assumptions make redundant. The result is only right where they hold.
-pub fn Cost.simplified(self, given: Assumptions) -> Cost { total(@terms, given) }
+pub fn Cost.simplified(self, given: Assumptions) -> Cost {
+  Cost { terms: survivors(@terms, given) }
+}
 
 // Returns whether this cost is O(the other).
 pub fn Cost.is_within(self, other: Cost, given: Assumptions = Assumptions()) -> Bool {
@@ -167,6 +184,9 @@ pub fn Cost.is_within(self, other: Cost, given: Assumptions = Assumptions()) -> 
 }
 
 pub fn Cost.compare(self, other: Cost, given: Assumptions = Assumptions()) -> Ranking {
+  claim (result is :same | :grows_slower) == @is_within(other, given)
+  claim (result is :same | :grows_faster) == other.is_within(self, given)
+
   match (@is_within(other, given), other.is_within(self, given)) {
     (true, true) => :same
     (true, false) => :grows_slower
@@ -181,9 +201,26 @@ fn factor(name: Str, level: Size, power: Exponent) -> Term {
 
 fn single(only: Term) -> Cost { Cost { terms: Set.of([only]) } }
 
+fn total(terms: Set<Term>) -> Cost { Cost { terms: survivors(terms, Assumptions()) } }
+
 // This is the only place where terms are dropped.
-fn total(terms: Set<Term>, given: Assumptions = Assumptions()) -> Cost {
-  Cost { terms: terms.filter(kept => not terms.any(other => displaces(other, kept, given))) }
+fn survivors(terms: Set<Term>, given: Assumptions) -> Set<Term> {
+  claim every kept in result { terms.has(kept) }
+  claim every kept in result {
+    every other in terms { not displaces(other, kept, given) }
+  }
+
+  claim every loser in terms {
+    result.has(loser) or any winner in terms { displaces(winner, loser, given) }
+  }
+
+  // A term is dropped only when another grows at least as fast.
+  claim every small in terms {
+    result.has(small)
+      or any large in terms { large != small and dominance.is_within(small, large, given) }
+  }
+
+  terms.filter(kept => not terms.any(other => displaces(other, kept, given)))
 }
 
 // If two sizes never exceed each other, different terms can grow equally fast, and one has to stay.

@@ -37,7 +37,7 @@ pub fn evaluate(formula: Formula) -> Linear? {
   }
 }
 
-fn Linear.plus(self, other: Linear) -> Linear {
+fn Linear.plus(take self, other: Linear) -> Linear {
   Linear { constant: @constant.plus(other.constant), multiples: @multiples + other.multiples }
 }
 

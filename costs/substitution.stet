@@ -22,7 +22,7 @@ pub fn Cost.substitute(self, name: Name, amount: Amount, given: Assumptions = As
     terms.add_all(order.passed_to(growth.without_exponential()).times(single(rest)).terms)
   }
 
-  total(terms, given)
+  total(terms).simplified(given)
 }
 
 fn Amount.order(self) -> Cost fails Refusal {

@@ -80,7 +80,7 @@ pub fn Exponent.negated(self) -> Exponent {
   Exponent { rational: @rational.negated(), logs }
 }
 
-pub fn Exponent.plus(self, other: Exponent) -> Exponent {
+pub fn Exponent.plus(take self, other: Exponent) -> Exponent {
   from_parts(@rational.plus(other.rational), @logs + other.logs)
 }
 

@@ -32,11 +32,13 @@ pub fn LogPolynomial.negated(self) -> LogPolynomial {
   LogPolynomial { terms: @terms.map(((primes, coefficient)) => (primes, coefficient.neg())) }
 }
 
-pub fn LogPolynomial.plus(self, other: LogPolynomial) -> LogPolynomial {
+pub fn LogPolynomial.plus(take self, other: LogPolynomial) -> LogPolynomial {
   from_terms(@terms + other.terms)
 }
 
-pub fn LogPolynomial.minus(self, other: LogPolynomial) -> LogPolynomial { @plus(other.negated()) }
+pub fn LogPolynomial.minus(take self, other: LogPolynomial) -> LogPolynomial {
+  @plus(other.negated())
+}
 
 pub fn LogPolynomial.times(self, other: LogPolynomial) -> LogPolynomial {
   var terms = List<(List<Int>, Integer)>()

@@ -4,6 +4,7 @@ import big { Integer }
 
 // It's always in lowest terms, so `==` compares values.
 pub type Rational { pub readonly numerator: Integer, pub readonly denominator: Integer }
+  where denominator.sign() > 0
 
 pub fn Rational.new(numerator: Int, denominator: Int = 1) -> Rational {
   require denominator != 0

@@ -22,7 +22,7 @@ pub fn inner_point(forms: [Vector], is_free: [Bool]) -> Vector {
   var sum = List.filled(forms.size + is_free.size, LogPolynomial(0))
   for row in 0..forms.size {
     if sum[row].is_zero() and tableau.find_rising(row) is some(column) {
-      for at, value in tableau.columns[column].values { sum[at] = sum[at].plus(value) }
+      for at, edit value in sum { value = value.plus(tableau.columns[column].values[at]) }
     }
   }
 
