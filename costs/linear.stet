@@ -1,8 +1,8 @@
 // Works out the exact value of a formula in an exponent, where constant factors matter.
 
-import /numbers/exponent { Exponent, Fraction }
-import /numbers/primes { Positive }
-import /numbers/rational { Rational }
+import ../numbers/exponent { Exponent, Fraction }
+import ../numbers/primes { Positive }
+import ../numbers/rational { Rational }
 import ./syntax { Formula }
 
 // A number plus multiples of sizes, such as `n/2 + 3 k - 1`.

@@ -3,8 +3,8 @@
 import big { Integer }
 import scan { Scanner }
 
-import /numbers/rational { Rational }
-import /terms/names { is_log, is_name, is_word_char }
+import ../numbers/rational { Rational }
+import ../terms/names { is_log, is_name, is_word_char }
 
 // `at` is where the formula starts in the text, for errors.
 pub data Formula { at: Size, shape: Shape }

@@ -1,6 +1,6 @@
 // What's known about the order of the sizes.
 
-import /terms/names { Name }
+import ../terms/names { Name }
 
 // `ceilings` maps a size to all those that it never exceeds, directly or through others.
 pub type Assumptions { ceilings: Map<Text, Set<Text>> }

@@ -1,6 +1,6 @@
 // Solves linear inequalities exactly, by the simplex method.
 
-import /numbers/log_polynomial { LogPolynomial }
+import ../numbers/log_polynomial { LogPolynomial }
 
 pub type Vector = List<LogPolynomial>
 

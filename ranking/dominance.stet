@@ -6,8 +6,8 @@
 // of maximum flow. If some is stuck, the sizes that it can reach make the ratio grow, when they
 // grow together.
 
-import /terms/rate { Rate }
-import /terms/term { Term }
+import ../terms/rate { Rate }
+import ../terms/term { Term }
 import ./assumptions { Assumptions }
 
 // Returns whether `small` is O(`large`).

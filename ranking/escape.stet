@@ -19,9 +19,9 @@
 // So the search finds a path by linear programming, and wherever that breaks the second rule, tries
 // both ways of keeping it. At worst, that takes time exponential in the number of sizes.
 
-import /numbers/exponent { Exponent }
-import /numbers/log_polynomial { LogPolynomial }
-import /terms/term { Term }
+import ../numbers/exponent { Exponent }
+import ../numbers/log_polynomial { LogPolynomial }
+import ../terms/term { Term }
 import ./assumptions { Assumptions }
 import ./cone { Vector, dot }
 import ./dominance

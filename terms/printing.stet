@@ -1,7 +1,7 @@
 // Writes terms and their sums.
 
-import /numbers/exponent { Exponent }
-import /numbers/notation { exponent_text, exponential_text }
+import ../numbers/exponent { Exponent }
+import ../numbers/notation { exponent_text, exponential_text }
 import ./rate { Rate, exponential_level, log_level, power_level }
 import ./term { Term }
 

@@ -1,6 +1,6 @@
 // How fast a term grows with one size.
 
-import /numbers/exponent { Exponent }
+import ../numbers/exponent { Exponent }
 
 // The levels are `2^n`, `n`, `log n`, `log log n` and so on. Each is the logarithm of the one
 // before it, so any positive power of one outgrows every power of those after it.

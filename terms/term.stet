@@ -1,7 +1,7 @@
 // A product of powers, logarithms and exponentials of sizes, such as `n^2 2^k log m`.
 
-import /numbers/exponent { Exponent }
-import /numbers/sparse
+import ../numbers/exponent { Exponent }
+import ../numbers/sparse
 import ./rate { Rate }
 
 // The sizes are in order, and no rate is constant, so `==` compares values.
