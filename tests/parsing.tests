@@ -75,3 +75,8 @@ test "any run of tokens is read or refused" (picks: [Token; 6]) {
     expect parse("{cost}") == cost
   }
 }
+
+// The fuzzer took this for an endless loop. It's a sum of two logarithms, multiplied out.
+test "a high power of a sum has all of its terms" {
+  expect parse("lg(o n)^429").formula().count(" + ") == 429
+}
