@@ -12,3 +12,14 @@ SPEC.md leaves these open. Each has the answer that the package gives today.
 4. Costs that can't be ranked are never reported as equal.
 5. A cost is said to grow faster only if it does, however close the two are.
 6. A substitution, a loop's sum or a recurrence's solution is right to within a constant factor, from above and below, or else it's refused.
+
+## Other rules
+- One cost grows slower than another if it's O(the other) and not the reverse. So given `m <= n`, `m` grows slower than `n`, though they may be equal.
+- There's no zero cost and no subtraction. A cost may shrink, as `1 / n` does.
+- An amount is rounded up to 1, so a loop up to `n / p` costs `n / p + 1` unless `p <= n` is given.
+- Terms are printed fastest first, as if all sizes were equal. A tie goes to the term that's faster in the first size by name.
+- If assumptions make two terms grow equally fast, the same tie-break says which one is kept.
+- A fractional power of a sum is taken term by term, so `sqrt(m + n)` is `sqrt(m) + sqrt(n)`. So is a whole power that's too large for an Int.
+- A recurrence splits one size. The others are the same in every part, and its base case can't mention the one that's split.
+- A size's name is a letter followed by letters, digits and underscores, other than `sqrt` or a name for a logarithm, such as `ln` or `log2`. Passing any other name is a caller's bug, and panics, so check outside text with `Name.of`.
+- An exponential's base is a fraction of two Ints. A formula may nest 100 deep, and a number in it may have 5,000 digits.
