@@ -86,6 +86,17 @@ test "renaming a size is like assuming that it equals the other" (recipe: Recipe
   expect build(recipe).substitute("n", :size("m")).compare(build(recipe), equal) == :same
 }
 
+test "substituting is like writing the amount in the formula" (recipe: Recipe) {
+  (cost, amount) = (build(recipe), each("k + m", "m^2 / log m", "k log n", "2^k + m", "1"))
+
+  // A formula may be refused where a substitution isn't, as `(k + m) / log(k + m)` is.
+  written = parse(cost.formula().replace("n", "({amount})")) catch _ { return }
+  expect cost.substitute(
+    "n",
+    if amount == "k + m" { :sum("k", "m") } else { :about(parse(amount)) },
+  ).compare(written) == :same
+}
+
 test "costs in twenty sizes are ranked and simplified" {
   names = List.filled_by(20, at => "x{at}")
   all = parse(names.join(" + "))
