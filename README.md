@@ -52,7 +52,7 @@ An amount is `:size("m")`, `:sum("k", "m")`, `:log(Fraction(2), "m")` or `:about
 
 ## Limits
 - A result that isn't a sum of products fails with a `Refusal`, as `1 / (m + n)` and `log(n / m)` do. So does a product of two irrational exponents. There's no `n!`, `n^k` or `2^(n^2)`.
-- Comparing costs in two sizes takes microseconds, and sums of 400 terms in 20 sizes took a third of a second. At worst the time is exponential in the number of sizes. Products and whole powers of sums are multiplied out, so `(a + b + c)^1000` is huge. Put a time limit on formulas from strangers.
+- Comparing everyday costs takes microseconds. A sum of 400 terms in 20 sizes took a third of a second, and the hardest random sums in 8 sizes, with irrational exponents, took 3 seconds. At worst the time is exponential in the number of sizes. Products and whole powers of sums are multiplied out, so `(a + b + c)^1000` is huge. Put a time limit on formulas from strangers.
 
 ## How far it's checked
 Proved, for calls that return:
