@@ -175,6 +175,8 @@ pub fn Cost.log(self) -> Cost fails Refusal {
 
 // Drops the terms that the assumptions make redundant. The result is only right where they hold.
 pub fn Cost.simplified(self, given: Assumptions) -> Cost {
+  claim accounts_for(result.terms, @terms, given)
+
   Cost { terms: survivors(@terms, given) }
 }
 
@@ -214,13 +216,17 @@ fn survivors(terms: Set<Term>, given: Assumptions) -> Set<Term> {
     result.has(loser) or any winner in terms { displaces(winner, loser, given) }
   }
 
-  // A term is dropped only when another grows at least as fast.
-  claim every small in terms {
-    result.has(small)
-      or any large in terms { large != small and dominance.is_within(small, large, given) }
-  }
+  claim accounts_for(result, terms, given)
 
   terms.filter(kept => not terms.any(other => displaces(other, kept, given)))
+}
+
+// Says that a term was dropped only when another grows at least as fast.
+spec fn accounts_for(kept: Set<Term>, terms: Set<Term>, given: Assumptions) -> Bool {
+  every small in terms {
+    kept.has(small)
+      or any large in terms { large != small and dominance.is_within(small, large, given) }
+  }
 }
 
 // If two sizes never exceed each other, different terms can grow equally fast, and one has to stay.
