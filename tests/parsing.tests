@@ -1,4 +1,4 @@
-import growth { Fraction, ParseError, constant, exponential, log, parse, size }
+import growth { Fraction, ParseError, at_most, constant, exponential, log, parse, size }
 
 fn tidied(text: Str) -> Text {
   parse(text).formula() catch error { "{error.column}: {error.message}" }
@@ -13,6 +13,7 @@ test "a formula means what the same calls do" {
 test "constants are dropped everywhere but in exponents" {
   expect tidied("3 (n + 1)^2 / 2") == "n^2"
   expect tidied("log(5 m n^3)") == "log m + log n"
+  expect tidied("log_2 n") == "log n"
   expect tidied("2^(n + 1)") == "2^n"
   expect tidied("2^(2n - k)") == "4^n / 2^k"
   expect tidied("n^log_2(8) + n^log_4(49)") == "n^3"
@@ -29,6 +30,36 @@ test "what a cost can't hold is refused, at its place in the text" {
   expect tidied(each("2^(n^2)", "2^(m n)", "2^log n", "n^(1/0)", "n^log(3)", "n^lg(0)"))
     .contains("expected an exponent")
   expect tidied("(".repeat(500)) == "1: a formula can't be nested over 100 deep"
+}
+
+test "a B-tree lookup is cheaper than a scan" {
+  expect parse("log_B n").compare(each(size("n"), log("n"))) == :grows_slower
+  expect parse("m log_B n").compare(parse("m n")) == :grows_slower
+  expect tidied("log_B n + n") == "n"
+}
+
+test "a logarithm whose base is a size is printed as a quotient" {
+  expect tidied(each("log_B n", "log_B(n)")) == "1 + log n / log B"
+  expect tidied("m log_B n") == "m + m log n / log B"
+  expect tidied("log_n n") == "1"
+  expect parse("log_B n").simplified(at_most("B", "n")).formula() == "log n / log B"
+  expect parse("log_B^2 n").simplified(at_most("B", "n")).formula() == "log^2 n / log^2 B"
+}
+
+test "a logarithm whose base is a size is refused at its place in the text" {
+  expect tidied("log_B") == "6: expected a size or a number"
+  expect tidied(each("log_B + n", "log_B * n")) == "7: expected a size or a number"
+  expect tidied("log_B^2") == "8: expected a size or a number"
+  expect tidied("log_B 2n") == "7: put this argument in parentheses"
+  expect tidied("n^log_b(a)").starts_with("3: expected an exponent")
+  expect tidied("n / log_B n") == "5: can't divide by a sum, as in 1 / (m + n)"
+  expect tidied("m log_B(n / B)").starts_with("3: can't take the logarithm of one size over")
+}
+
+test "words that only resemble a logarithm are sizes" {
+  word = each("log_size", "log_fanout", "logn", "nlogn", "log_Bn", "log_B2", "log__", "lg_B")
+  expect tidied("{word} x") == "{word} x"
+  expect parse("{word} x") == size(word).times(size("x"))
 }
 
 const bases = ["n", "m", "log n", "log m", "log log n", "2^n", "3^n", "1.1^m", "(4/3)^n"]
