@@ -7,6 +7,8 @@
 4. Costs that can't be ranked are never reported as equal.
 5. A cost is said to grow faster only if it does, however close the two are.
 6. A substitution, a loop's sum or a recurrence's solution is right to within a constant factor, from above and below, or else it's refused.
+7. A logarithm whose base is a one-letter size is read as that logarithm or refused, and never taken for a size.
+8. Every printed cost reads back as the same cost.
 
 ## Other rules
 - `f` is O(`g`) if one constant times `g` bounds `f` for all sizes of 1 or more that meet the stated assumptions. Sizes vary independently, and a logarithm is never less than 1.
@@ -18,5 +20,5 @@
 - If assumptions make two terms grow equally fast, the same tie-break says which one is kept.
 - A fractional power of a sum is taken term by term, so `sqrt(m + n)` is `sqrt(m) + sqrt(n)`. So is a whole power that's too large for an Int.
 - A recurrence splits one size. The others are the same in every part, and its base case can't mention the one that's split.
-- A size's name is a letter followed by letters, digits and underscores, other than `sqrt` or a name for a logarithm, such as `ln` or `log2`. Passing any other name is a caller's bug, and panics, so check outside text with `Name.of`.
+- A size's name is a letter followed by letters, digits and underscores, other than `sqrt` or a name for a logarithm, such as `ln`, `log2` or `log_B`. Passing any other name is a caller's bug, and panics, so check outside text with `Name.of`.
 - An exponential's base is a fraction of two Ints. A formula may nest 100 deep, and a number in it may have 5,000 digits.

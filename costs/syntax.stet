@@ -4,7 +4,7 @@ import big { Integer }
 import scan { Scanner }
 
 import ../numbers/rational { Rational }
-import ../terms/names { is_log, is_name, is_word_char }
+import ../terms/names { is_log, is_name, is_word_char, log_base_size }
 
 // `at` is where the formula starts in the text, for errors.
 pub data Formula { at: Size, shape: Shape }
@@ -18,6 +18,9 @@ pub type Shape =
   | inverse(Formula)
   | power(Formula, Formula)
   | log(Rational?, Formula)
+
+// A logarithm's base as it's written. A fixed base is none for `log` and `ln`.
+type Base = fixed(Rational?) | size(Text)
 
 const digits = ascii_set("0123456789")
 
@@ -95,7 +98,7 @@ fn read_operand(edit input: Scanner) -> Formula {
 
   var ahead = copy input
   word = ahead.eat_chars_while(is_word_char)
-  if is_log(word) { return read_log(edit input) }
+  if is_log(word) { return read_log(edit input, word) }
 
   input = ahead
   if word == "sqrt" {
@@ -117,25 +120,44 @@ fn read_group(edit input: Scanner) -> Formula {
   inner
 }
 
-// Reads a logarithm, such as `log n`, `log^2 n` or `log_1.5(3)`.
-fn read_log(edit input: Scanner) -> Formula {
+// Reads a logarithm, such as `log n`, `log^2 n`, `log_1.5(3)` or `log_B n`. `word` comes next.
+fn read_log(edit input: Scanner, word: Str) -> Formula {
   at = input.offset()
-  base = read_log_base(edit input)
-  if base is some(value) and value.compare(Rational(1)) <= 0 {
+  base = read_log_base(edit input, word)
+  if base is :fixed(some(value)) and value.compare(Rational(1)) <= 0 {
     fail input.error_at(at, "a logarithm's base has to be over 1")
   }
 
-  if not input.eat_token("^") {
-    return Formula { at, shape: :log(base, read_argument(edit input)) }
-  }
+  if not input.eat_token("^") { return logarithm(at, base, read_argument(edit input)) }
 
   power = read_power(edit input)
-  log = Formula { at, shape: :log(base, read_argument(edit input)) }
+  log = logarithm(at, base, read_argument(edit input))
   Formula { at, shape: :power(log, power) }
 }
 
+// Writes `log_B x` out as `log x / log B + 1`, since no logarithm is less than 1. Those two `log`s
+// have no exact value, so it's refused in an exponent.
+fn logarithm(at: Size, base: Base, take argument: Formula) -> Formula {
+  match base {
+    :fixed(number) => Formula { at, shape: :log(number, argument) }
+    :size(name) => {
+      above = Formula { at, shape: :log(none, argument) }
+      below = Formula { at, shape: :log(none, Formula { at, shape: :size(name) }) }
+      quotient = Formula { at, shape: :product([above, Formula { at, shape: :inverse(below) }]) }
+      Formula { at, shape: :sum([quotient, Formula { at, shape: :number(Rational(1)) }]) }
+    }
+  }
+}
+
+// Reads a logarithm's name, which starts with `word`.
+fn read_log_base(edit input: Scanner, word: Str) -> Base {
+  name = log_base_size(word) else return :fixed(read_fixed_base(edit input))
+  input.expect_token(word)
+  :size(name)
+}
+
 // Reads a logarithm's name, and returns its base if that's given and is a fraction.
-fn read_log_base(edit input: Scanner) -> Rational? {
+fn read_fixed_base(edit input: Scanner) -> Rational? {
   if input.eat("ln") { return none }
   if input.eat("lg") { return Rational(2) }
   if not input.eat("log_(") {
