@@ -62,6 +62,20 @@ test "words that only resemble a logarithm are sizes" {
   expect parse("{word} x") == size(word).times(size("x"))
 }
 
+test "a space may follow the opening O" {
+  expect tidied("O (n)") == "n"
+  expect parse("O (n)").compare(size("n")) == :same
+}
+
+test "an O that doesn't wrap the whole formula is a size" {
+  expect tidied(each("O n", "O(O n)", "O(O (n))", "O * (n)")) == "O n"
+  expect tidied("O (log n)^1.5") == "O (log n)^1.5"
+  expect tidied("O (m + n) k") == "O k m + O k n"
+  expect tidied("O (n) + m") == "O n + m"
+  expect tidied("Out (n)") == "Out n"
+  expect tidied("O(n) + m") == "6: expected the end"
+}
+
 const bases = ["n", "m", "log n", "log m", "log log n", "2^n", "3^n", "1.1^m", "(4/3)^n"]
 
 const powers = [
