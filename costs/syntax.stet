@@ -27,9 +27,23 @@ const digits = ascii_set("0123456789")
 // The formula may be wrapped in `O( )`.
 pub fn parse(text: Str) -> Formula {
   var input = scan.new(text)
-  formula = if input.eat_token("O(") { read_group(edit input) } else { read_sum(edit input) }
+  formula = read_wrapped(edit input) else read_sum(edit input)
   input.expect_end()
   formula
+}
+
+// Reads a formula in `O( )`. Reads nothing, and returns none, if the formula isn't wrapped.
+fn read_wrapped(edit input: Scanner) -> Formula? {
+  if input.eat_token("O(") { return read_group(edit input) }
+
+  var ahead = copy input
+  if not (ahead.eat_token("O") and ahead.eat_token("(")) { return none }
+  inner = read_group(edit ahead)
+
+  // If more follows, this O is a size, as it is in the printed formula `O (log n)^1.5`.
+  if ahead.skip_to_token() is not none { return none }
+  input = ahead
+  inner
 }
 
 fn read_sum(edit input: Scanner) -> Formula {
