@@ -105,9 +105,10 @@ test "a printed cost reads back as itself" (factors: [Factor; 7]) {
 
 const tokens = [
   "n", "m", "0", "2", "1.5", "log", "_", "sqrt", "^", "/", "*", "+", "-", "(", ")", " ",
+  "log_B", "O",
 ]
 
-type Token = Int where 0 <= it < 16
+type Token = Int where 0 <= it < 18
 
 test "any run of tokens is read or refused" (picks: [Token; 6]) {
   for length in 1..=picks.size {
@@ -119,6 +120,11 @@ test "any run of tokens is read or refused" (picks: [Token; 6]) {
 
     expect parse("{cost}") == cost
   }
+}
+
+test "logarithms whose base is a size nest as deep as others" {
+  expect tidied("log_n ".repeat(99) + "n") == "1"
+  expect tidied("log_n ".repeat(100) + "n") == "1: a formula can't be nested over 100 deep"
 }
 
 // The fuzzer took this for an endless loop. It's a sum of two logarithms, multiplied out.
