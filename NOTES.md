@@ -1,5 +1,8 @@
 # Notes
 
+## Open question
+- **Should `O (n) + m` be refused, as `O(n) + m` is?** Today its `O` is a size, since the parentheses don't wrap the whole formula. Not all such text can be refused: `O (log n)^1.5` is a printed formula, and has to read back.
+
 ## Rules that must always hold
 1. A term is dropped only when another provably grows at least as fast.
 2. Adding a cost to itself changes nothing.

@@ -67,5 +67,6 @@ Proved, for calls that return:
 Only tested:
 - That the test of two terms, and `is_within`, are right about growth. Both are compared with an independent model that tries concrete ways for the sizes to grow. ranking/escape.stet gives the argument for why the search misses none.
 - That the printed form doesn't depend on the order or grouping of additions, and reads back as the same cost.
+- That `log_` and one letter is never a size, for every letter in Unicode, and is read or refused as its written-out cost is.
 - Sums and recurrences, against textbook answers and against work that's counted numerically.
 - Products, powers, logarithms, substitution, parsing and the exact arithmetic.
