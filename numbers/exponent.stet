@@ -18,14 +18,23 @@ pub data Logarithm { base: List<(Int, Int)>, prime: Int }
 
 Logarithm is Ordered
 
-// A fraction plus multiples of logarithms. So that `==` compares values, each base is over 1 and
-// isn't a power of another fraction, and no logarithm is of its own base's smallest prime.
+// A fraction plus multiples of logarithms. It has one spelling, so that `==` compares values. That
+// takes these claims, and that each base is over 1 and isn't a power of another fraction.
 pub type Exponent {
   pub readonly rational: Rational,
   pub readonly logs: List<(Logarithm, Rational)>,
 }
+  claim sparse.has_rising_keys(@logs)
+  claim every entry in @logs { not entry.1.is_zero() and is_basic(entry.0) }
+
+// The logarithm of the base's smallest prime can be written with those of its other primes.
+spec fn is_basic(logarithm: Logarithm) -> Bool {
+  logarithm.base.first() is some((smallest, _)) and logarithm.prime != smallest
+}
 
 fn from_parts(take constant: Rational, take logs: List<(Logarithm, Rational)>) -> Exponent {
+  proved require every entry in logs { is_basic(entry.0) }
+
   collected = sparse.collect(logs, (a, b) => a.plus(b), weight => weight.is_zero())
   Exponent { rational: constant, logs: collected }
 }
@@ -56,6 +65,8 @@ pub fn Exponent.log(base: Fraction, number: Fraction) -> Exponent {
 }
 
 fn log_of_prime(base: List<(Int, Int)>, prime: Int) -> Exponent {
+  proved require sparse.has_rising_keys(base)
+
   (smallest, smallest_power) = base[0]
   if prime != smallest {
     return from_parts(Rational(0), [(Logarithm { base, prime }, Rational(1))])

@@ -8,6 +8,8 @@ import ./sparse
 
 // Each term is a sorted list of primes, whose logarithms are multiplied, and its coefficient.
 pub type LogPolynomial { terms: List<(List<Int>, Integer)> }
+  claim sparse.has_rising_keys(@terms)
+  claim every term in @terms { not term.1.is_zero() }
 
 fn from_terms(take terms: List<(List<Int>, Integer)>) -> LogPolynomial {
   LogPolynomial { terms: sparse.collect(terms, (a, b) => a.add(b), value => value.is_zero()) }

@@ -9,6 +9,8 @@ const small_primes = [2, 3, 5, 7, 11, 13, 17, 19, 23, 29, 31, 37]
 
 // Returns the primes of a fraction in rising order, with their powers.
 pub fn factors(numerator: Positive, denominator: Positive) -> List<(Int, Int)> {
+  claim sparse.has_rising_keys(result)
+
   above = split(numerator).map(prime => (prime, 1))
   below = split(denominator).map(prime => (prime, -1))
   sparse.collect(above + below, (a, b) => a + b, power => power == 0)

@@ -8,9 +8,10 @@ pub const exponential_level = 0
 pub const power_level = 1
 pub const log_level = 2
 
-// A product of the levels, each raised to its exponent. `n^2 log n` is [0, 2, 1]. The last exponent
-// is never zero, so `==` compares values.
+// A product of the levels, each raised to its exponent. `n^2 log n` is [0, 2, 1].
 pub type Rate { pub readonly exponents: List<Exponent> }
+  // Otherwise `==` would tell equal rates apart.
+  claim if @exponents.last() is some(last) { not last.is_zero() }
 
 pub fn Rate.new(take exponents: List<Exponent>) -> Rate {
   last = exponents.find_last_where(power => not power.is_zero()) else -1

@@ -4,8 +4,10 @@ import ../numbers/exponent { Exponent }
 import ../numbers/sparse
 import ./rate { Rate }
 
-// The sizes are in order, and no rate is constant, so `==` compares values.
 pub type Term { pub readonly rates: List<(Text, Rate)> }
+  // Otherwise `==` would tell equal terms apart.
+  claim sparse.has_rising_keys(@rates)
+  claim every entry in @rates { not entry.1.is_constant() }
 
 // Multiplies the rates.
 pub fn Term.new(take rates: List<(Text, Rate)>) -> Term {
