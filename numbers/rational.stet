@@ -2,12 +2,26 @@
 
 import big { Integer }
 
-// It's always in lowest terms, so `==` compares values.
+// It's always in lowest terms, so `==` compares values. That's only tested, as big's gcd is.
 pub type Rational { pub readonly numerator: Integer, pub readonly denominator: Integer }
   where denominator.sign() > 0
 
+// These two are exact, for claims.
+pub spec fn Rational.top(self) -> Int { @numerator.value() }
+
+pub spec fn Rational.bottom(self) -> Int {
+  claim result > 0
+
+  @denominator.value()
+}
+
+pub spec fn Rational.is_ratio(self, top: Int, bottom: Int) -> Bool {
+  @top() * bottom == top * @bottom()
+}
+
 pub fn Rational.new(numerator: Int, denominator: Int = 1) -> Rational {
   require denominator != 0
+  claim result.is_ratio(numerator, denominator)
 
   reduced(Integer.from_int(numerator), Integer.from_int(denominator))
 }
@@ -18,12 +32,25 @@ pub fn Rational.from_decimal(take digits: Integer, places: Size) -> Rational {
 }
 
 fn reduced(take numerator: Integer, take denominator: Integer) -> Rational {
+  claim result.is_ratio(numerator.value(), denominator.value())
+
   if denominator.to_int() == 1 { return Rational { numerator, denominator } }
 
   // Giving the divisor the denominator's sign leaves the denominator positive.
   common = numerator.magnitude.gcd(denominator.magnitude)
   divisor = Integer.from_sign_and_magnitude(denominator.negative, common)
-  Rational { numerator: quotient(numerator, divisor), denominator: quotient(denominator, divisor) }
+  Rational {
+    numerator: exact_quotient(numerator, divisor),
+    denominator: exact_quotient(denominator, divisor),
+  }
+}
+
+fn exact_quotient(dividend: Integer, factor: Integer) -> Integer {
+  claim result.value() * factor.value() == dividend.value()
+
+  division = dividend.div_rem_floor(factor) else panic("the divisor is zero")
+  if not division.remainder.is_zero() { panic("the divisor isn't a factor") }
+  division.quotient
 }
 
 // Divides by a number that isn't zero, and rounds down.
@@ -32,7 +59,12 @@ pub fn quotient(dividend: Integer, divisor: Integer) -> Integer {
   division.quotient
 }
 
-pub fn Rational.sign(self) -> Int { @numerator.sign() }
+pub fn Rational.sign(self) -> Int {
+  claim result == @top().sign()
+
+  @numerator.sign()
+}
+
 pub fn Rational.is_zero(self) -> Bool { @numerator.is_zero() }
 pub fn Rational.is_whole(self) -> Bool { @denominator.to_int() == 1 }
 
@@ -41,26 +73,38 @@ pub fn Rational.to_int(self) -> Int? {
 }
 
 pub fn Rational.negated(self) -> Rational {
+  claim result.is_ratio(-@top(), @bottom())
+
   Rational { numerator: @numerator.neg(), denominator: @denominator }
 }
 
 pub fn Rational.plus(self, other: Rational) -> Rational {
+  claim result.is_ratio(
+    @top() * other.bottom() + other.top() * @bottom(),
+    @bottom() * other.bottom(),
+  )
+
   numerator = @numerator.mul(other.denominator).add(other.numerator.mul(@denominator))
   reduced(numerator, @denominator.mul(other.denominator))
 }
 
 pub fn Rational.times(self, other: Rational) -> Rational {
+  claim result.is_ratio(@top() * other.top(), @bottom() * other.bottom())
+
   reduced(@numerator.mul(other.numerator), @denominator.mul(other.denominator))
 }
 
 pub fn Rational.over(self, divisor: Rational) -> Rational {
   require not divisor.is_zero()
+  claim result.is_ratio(@top() * divisor.bottom(), @bottom() * divisor.top())
 
   reduced(@numerator.mul(divisor.denominator), @denominator.mul(divisor.numerator))
 }
 
 // Returns -1, 0 or 1, as this number is less than, equal to or greater than the other.
 pub fn Rational.compare(self, other: Rational) -> Int {
+  claim result == (@top() * other.bottom() - other.top() * @bottom()).sign()
+
   if @denominator == other.denominator { return @numerator.compare(other.numerator) }
   @numerator.mul(other.denominator).compare(other.numerator.mul(@denominator))
 }

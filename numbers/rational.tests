@@ -21,3 +21,13 @@ test "nothing overflows" {
   expect extreme.times(extreme).over(extreme) == extreme
   expect extreme.times(extreme).compare(extreme) == 1
 }
+
+test "a fraction is in lowest terms, however large the common factor" (top: Small, bottom: Small) {
+  if bottom == 0 { return }
+
+  factor = Integer.from_int(each(1, -6, Int.max_value())).pow(each(1, 9))
+  fraction = reduced(factor.mul_int(top), factor.mul_int(bottom))
+  common = top.gcd(bottom) * bottom.sign()
+  expect fraction.numerator.to_int() == top / common
+  expect fraction.denominator.to_int() == bottom / common
+}
