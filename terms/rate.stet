@@ -1,6 +1,7 @@
 // How fast a term grows with one size.
 
 import ../numbers/exponent { Exponent }
+import ./order { are_fractions, growth_order, leading_exponent_decides }
 
 // The levels are `2^n`, `n`, `log n`, `log log n` and so on. Each is the logarithm of the one
 // before it, so any positive power of one outgrows every power of those after it.
@@ -32,17 +33,36 @@ pub fn Rate.is_constant(self) -> Bool { @exponents.is_empty() }
 pub fn Rate.leading_level(self) -> Size? { @exponents.find_where(power => not power.is_zero()) }
 
 // Returns -1, 0 or 1, as the rate shrinks, stays constant or grows.
-pub fn Rate.sign(self) -> Int { sign_of(@exponents) }
+pub fn Rate.sign(self) -> Int {
+  claim if are_fractions(@exponents) { (result == 0) == @is_constant() }
+
+  sign_of(@exponents)
+}
 
 fn sign_of(exponents: [Exponent]) -> Int {
+  claim if are_fractions(exponents) {
+    result == growth_order(exponents, []) and result == -growth_order([], exponents)
+  } by {
+    leading_exponent_decides(exponents)
+  }
+
   leading = exponents.first_where(power => not power.is_zero()) else return 0
   leading.sign()
 }
 
 // Returns -1, 0 or 1, as this rate is slower than, the same as or faster than the other.
 pub fn Rate.compare(self, other: Rate) -> Int {
+  claim if are_fractions(@exponents) and are_fractions(other.exponents) {
+    result == growth_order(@exponents, other.exponents)
+  }
+
   common = min(@exponents.size, other.exponents.size)
   for level in 0..common {
+    invariant if are_fractions(@exponents) and are_fractions(other.exponents) {
+      growth_order(@exponents, other.exponents)
+        == growth_order(@exponents[level..], other.exponents[level..])
+    }
+
     order = @exponents[level].compare(other.exponents[level])
     if order != 0 { return order }
   }

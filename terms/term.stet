@@ -2,6 +2,7 @@
 
 import ../numbers/exponent { Exponent }
 import ../numbers/sparse
+import ./order { exponents_of, growth_order, has_fractions_only, never_outgrows }
 import ./rate { Rate }
 
 pub type Term { pub readonly rates: List<(Text, Rate)> }
@@ -42,6 +43,10 @@ pub fn Term.raised(self, power: Exponent) -> Term? {
 // Returns -1, 0 or 1, as this term is slower than, the same as or faster than the other, when only
 // one size grows.
 pub fn Term.compare_in(self, size: Str, other: Term) -> Int {
+  claim if has_fractions_only(self) and has_fractions_only(other) {
+    result == growth_order(exponents_of(self, size), exponents_of(other, size))
+  }
+
   mine = @rates.first_where(entry => entry.0 == size)
   theirs = other.rates.first_where(entry => entry.0 == size)
   match (mine, theirs) {
@@ -54,6 +59,13 @@ pub fn Term.compare_in(self, size: Str, other: Term) -> Int {
 
 // Returns whether the other term grows at least as fast, however the sizes vary.
 pub fn Term.is_within(self, other: Term) -> Bool {
+  claim if has_fractions_only(self) and has_fractions_only(other) {
+    result == never_outgrows(self, other)
+  } by {
+    order.rates_are_found(self)
+    order.rates_are_found(other)
+  }
+
   @rates.all(entry => @compare_in(entry.0, other) <= 0)
     and other.rates.all(entry => @has(entry.0) or entry.1.sign() > 0)
 }
