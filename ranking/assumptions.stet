@@ -6,19 +6,53 @@ import ../terms/names { Name }
 pub type Assumptions { ceilings: Map<Text, Set<Text>> }
 
 // Assumes nothing.
-pub fn Assumptions.new() -> Assumptions { Assumptions { ceilings: Map() } }
+pub fn Assumptions.new() -> Assumptions {
+  claim every a: Text {
+    every b: Text { result.is_at_most(a, b) == (a == b) }
+  }
+
+  Assumptions { ceilings: Map() }
+}
 
 // Returns these assumptions, with one more: that `smaller` never exceeds `larger`.
 pub fn Assumptions.and_at_most(take self, smaller: Name, larger: Name) -> Assumptions {
+  // What follows now is what did before, and each chain through the new assumption.
+  claim every a: Text {
+    every b: Text {
+      result.is_at_most(a, b)
+        == (@is_at_most(a, b) or (@is_at_most(a, smaller) and @is_at_most(larger, b)))
+    }
+  }
+
   var gained = Set.of([Text(larger)])
   if @ceilings.get(larger) is some(above) { gained.add_all(above) }
 
   @ceilings.get_or_insert(smaller, Set()).add_all(gained)
+  spec before = @ceilings
+  prove every b: Text { gained.has(b) == (old self).is_at_most(larger, b) }
+  prove every a: Text {
+    every b: Text {
+      lists(before, a, b) == (lists(old @ceilings, a, b) or (a == smaller and gained.has(b)))
+    }
+  }
+
   for _, edit above in @ceilings {
+    invariant every a: Text {
+      every b: Text {
+        lists(@ceilings, a, b)
+          == (lists(before, a, b)
+            or (not _rest.has(a) and lists(before, a, smaller) and gained.has(b)))
+      }
+    }
+
     if above.has(smaller) { above.add_all(gained) }
   }
 
   self
+}
+
+spec fn lists(ceilings: Map<Text, Set<Text>>, smaller: Text, larger: Text) -> Bool {
+  ceilings.get(smaller) is some(above) and above.has(larger)
 }
 
 pub fn Assumptions.is_empty(self) -> Bool { @ceilings.is_empty() }
