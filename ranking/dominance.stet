@@ -12,10 +12,39 @@ import ./assumptions { Assumptions }
 
 // Returns whether `small` is O(`large`).
 pub fn is_within(small: Term, large: Term, given: Assumptions) -> Bool {
-  small.is_within(large) or (not given.is_empty() and can_cancel(small.over(large), given))
+  claim if small.is_within(large) { result }
+  claim if given.is_empty() { result == small.is_within(large) }
+
+  // The assumptions only bound a term if there are moves that show it.
+  claim if result and not small.is_within(large) {
+    any moves: List<Move> { shows_bound(moves, small, large, given) }
+  }
+
+  if small.is_within(large) { return true }
+  if given.is_empty() { return false }
+
+  moves = cancelling_moves(small.over(large), given) else return false
+  if not shows_bound(moves, small, large, given) { panic("the moves don't bound the term") }
+  true
 }
 
-fn can_cancel(ratio: Term, given: Assumptions) -> Bool {
+// Multiplies a term by `amount(to) / amount(from)`.
+type Move { from: Text, to: Text, amount: Rate }
+
+// Returns whether each move can only make `small` larger, and `large` bounds it after all of them.
+fn shows_bound(moves: [Move], small: Term, large: Term, given: Assumptions) -> Bool {
+  var rates = copy small.rates
+  for move in moves {
+    if not given.is_at_most(move.from, move.to) or move.amount.sign() < 0 { return false }
+    rates.push((move.from, move.amount.inverse()))
+    rates.push((move.to, move.amount))
+  }
+
+  Term(rates).is_within(large)
+}
+
+// Returns none if some growth is stuck.
+fn cancelling_moves(ratio: Term, given: Assumptions) -> List<Move>? {
   count = ratio.rates.size
   var flow = Flow {
     excess: ratio.rates.map(entry => entry.1),
@@ -25,12 +54,20 @@ fn can_cancel(ratio: Term, given: Assumptions) -> Bool {
 
   for start in 0..count {
     while flow.excess[start].sign() > 0 {
-      route = flow.shortest_route(start) else return false
+      route = try flow.shortest_route(start)
       flow.move_along(route)
     }
   }
 
-  true
+  var moves = List<Move>()
+  for a, amounts in flow.moved {
+    for b, amount in amounts {
+      if amount.is_constant() { continue }
+      moves.push(Move { from: ratio.rates[a].0, to: ratio.rates[b].0, amount })
+    }
+  }
+
+  moves
 }
 
 // Sizes are numbered by their place in the ratio. `moved[a][b]` has gone from a up to b.
