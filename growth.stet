@@ -106,6 +106,9 @@ pub fn Cost.plus(self, other: Cost) -> Cost {
     result.terms.has(product) == belongs_in_sum(product, self, other)
   }
 
+  claim accounts_for(result.terms, @terms, Assumptions())
+  claim accounts_for(result.terms, other.terms, Assumptions())
+
   total(@terms.union(other.terms))
 }
 
@@ -176,6 +179,10 @@ pub fn Cost.log(self) -> Cost fails Refusal {
 // Drops the terms that the assumptions make redundant. The result is only right where they hold.
 pub fn Cost.simplified(self, given: Assumptions) -> Cost {
   claim accounts_for(result.terms, @terms, given)
+  claim every product: Term {
+    result.terms.has(product)
+      == (@terms.has(product) and every rival in @terms { not displaces(rival, product, given) })
+  }
 
   Cost { terms: survivors(@terms, given) }
 }
@@ -213,25 +220,61 @@ fn survivors(terms: Set<Term>, given: Assumptions) -> Set<Term> {
   }
 
   claim every loser in terms {
-    result.has(loser) or any winner in terms { displaces(winner, loser, given) }
+    result.has(loser) or any winner in result { displaces(winner, loser, given) }
   }
 
   claim accounts_for(result, terms, given)
 
-  terms.filter(kept => not terms.any(other => displaces(other, kept, given)))
+  var kept = Set<Term>(), defeats = List<(read Term, read Term)>()
+  for product in terms {
+    invariant every (winner, loser) in defeats { displaces(winner, loser, given) }
+    invariant every loser in terms {
+      _rest.has(loser) or kept.has(loser) or any defeat in defeats { defeat.1 == loser }
+    }
+
+    match find_winner(terms, product, given) {
+      some(winner) => defeats.push((winner, product))
+      none => kept.put(product)
+    }
+  }
+
+  // A slip in the order of terms could have some drop each other, and leave none to bound them.
+  for at, (winner, loser) in defeats {
+    invariant every defeat in defeats[..at] {
+      any rival in kept { displaces(rival, defeat.1, given) }
+    }
+
+    if not kept.has(winner) and find_winner(kept, loser, given) is none {
+      panic("a term was dropped, but none that's kept bounds it")
+    }
+  }
+
+  kept
 }
 
-// Says that a term was dropped only when another grows at least as fast.
+fn find_winner(rivals: Set<Term>, loser: Term, given: Assumptions) -> read Term? {
+  claim if result is some(winner) { rivals.has(winner) and displaces(winner, loser, given) }
+  claim if result is none {
+    every rival in rivals { not displaces(rival, loser, given) }
+  }
+
+  for rival in rivals {
+    if displaces(rival, loser, given) { return rival }
+  }
+
+  none
+}
+
+// Says that a term was dropped only when one that's kept grows at least as fast.
 spec fn accounts_for(kept: Set<Term>, terms: Set<Term>, given: Assumptions) -> Bool {
   every small in terms {
-    kept.has(small)
-      or any large in terms { large != small and dominance.is_within(small, large, given) }
+    kept.has(small) or any large in kept { dominance.is_within(small, large, given) }
   }
 }
 
 // If two sizes never exceed each other, different terms can grow equally fast, and one has to stay.
 fn displaces(winner: Term, loser: Term, given: Assumptions) -> Bool {
-  dominance.is_within(loser, winner, given)
-    and winner != loser
+  winner != loser
+    and dominance.is_within(loser, winner, given)
     and (not dominance.is_within(winner, loser, given) or winner.comes_before(loser))
 }

@@ -17,3 +17,20 @@ pub proof fn equal_costs_rank_the_same(a: Cost, b: Cost, given: Assumptions) {
 
   claim if a.compare(b, given) returns ranking { ranking == :same }
 }
+
+// Whatever is dropped, the answer is never ranked below what it stands for.
+pub proof fn a_sum_bounds_its_parts(a: Cost, b: Cost) {
+  claim if a.plus(b) returns sum {
+    if a.is_within(sum) returns is_bounded { is_bounded }
+  }
+
+  claim if a.plus(b) returns sum {
+    if b.is_within(sum) returns is_bounded { is_bounded }
+  }
+}
+
+pub proof fn simplifying_keeps_the_rank(cost: Cost, given: Assumptions) {
+  claim if cost.simplified(given) returns simpler {
+    if simpler.compare(cost, given) returns ranking { ranking == :same }
+  }
+}

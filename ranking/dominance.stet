@@ -20,12 +20,8 @@ pub fn is_within(small: Term, large: Term, given: Assumptions) -> Bool {
     any moves: List<Move> { shows_bound(moves, small, large, given) }
   }
 
-  if small.is_within(large) { return true }
-  if given.is_empty() { return false }
-
-  moves = cancelling_moves(small.over(large), given) else return false
-  if not shows_bound(moves, small, large, given) { panic("the moves don't bound the term") }
-  true
+  small.is_within(large)
+    or (not given.is_empty() and cancelling_moves(small, large, given) is not none)
 }
 
 // Multiplies a term by `amount(to) / amount(from)`.
@@ -44,7 +40,10 @@ fn shows_bound(moves: [Move], small: Term, large: Term, given: Assumptions) -> B
 }
 
 // Returns none if some growth is stuck.
-fn cancelling_moves(ratio: Term, given: Assumptions) -> List<Move>? {
+fn cancelling_moves(small: Term, large: Term, given: Assumptions) -> List<Move>? {
+  claim if result is some(moves) { shows_bound(moves, small, large, given) }
+
+  ratio = small.over(large)
   count = ratio.rates.size
   var flow = Flow {
     excess: ratio.rates.map(entry => entry.1),
@@ -67,6 +66,7 @@ fn cancelling_moves(ratio: Term, given: Assumptions) -> List<Move>? {
     }
   }
 
+  if not shows_bound(moves, small, large, given) { panic("the moves don't bound the term") }
   moves
 }
 
