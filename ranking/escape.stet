@@ -28,19 +28,46 @@ import ./dominance
 
 // Returns whether the challenger is O(the sum of the rivals).
 pub fn is_bounded(challenger: Term, rivals: Set<Term>, given: Assumptions) -> Bool {
+  spec has_bound = rivals.has(challenger)
+    or any rival in rivals { dominance.is_within(challenger, rival, given) }
+
+  claim if has_bound { result }
+  claim if rivals.size <= 1 { result == has_bound }
+
+  // A term is only said to outgrow a sum if there's a path that shows it.
+  claim if rivals.size > 1 and not result {
+    any path: List<Vector> { is_escape(path, challenger, rivals, given) }
+  }
+
   rivals.has(challenger)
     or rivals.any(rival => dominance.is_within(challenger, rival, given))
-    or (rivals.size > 1 and not can_escape(challenger, rivals, given))
+    or (rivals.size > 1 and find_escape(challenger, rivals, given) is none)
 }
 
-fn can_escape(challenger: Term, rivals: Set<Term>, given: Assumptions) -> Bool {
+// Returns whether real sizes can follow the path, and the challenger then leaves every rival
+// behind.
+fn is_escape(path: [Vector], challenger: Term, rivals: Set<Term>, given: Assumptions) -> Bool {
+  ratios = rivals.map(rival => challenger.over(rival))
+  axes = Axes(challenger, ratios)
+  case = axes.first_case(ratios, given)
+  case.limits.all(limit => limit.is_met(path))
+    and case.outgrows.all(((a, b)) => outgrows(path, a, b))
+    and axes.find_mismatch(path) is none
+}
+
+fn find_escape(challenger: Term, rivals: Set<Term>, given: Assumptions) -> List<Vector>? {
+  claim if result is some(path) { is_escape(path, challenger, rivals, given) }
+
   ratios = rivals.map(rival => challenger.over(rival))
   axes = Axes(challenger, ratios)
 
   var pending = List.filled(1, axes.first_case(ratios, given))
   while pending.pop() is some(case) {
     path = case.find_path(axes.count()) else continue
-    (a, b) = axes.find_mismatch(path) else return true
+    (a, b) = axes.find_mismatch(path) else {
+      if not is_escape(path, challenger, rivals, given) { panic("the path isn't an escape") }
+      return path
+    }
 
     var ahead = copy case
     ahead.outgrows.push((a, b))
@@ -52,7 +79,7 @@ fn can_escape(challenger: Term, rivals: Set<Term>, given: Assumptions) -> Bool {
     pending.extend([behind, ahead])
   }
 
-  false
+  none
 }
 
 // Each size has `depth` axes in a row, one for each level of its rate from `first_level` on.
@@ -159,6 +186,15 @@ fn pulls_ahead(path: [Vector], a: Int, b: Int) -> Bool {
 
 // A form that has to go to infinity, or else just stay above some constant.
 type Limit { form: Vector, must_diverge: Bool }
+
+fn Limit.is_met(self, path: [Vector]) -> Bool {
+  for stage in path {
+    direction = dot(@form, stage).sign()
+    if direction != 0 { return direction > 0 }
+  }
+
+  not @must_diverge
+}
 
 // What a path has to do. In each pair, the first axis outgrows the second, or stays within a
 // constant factor of it.

@@ -1,0 +1,32 @@
+import ../terms/rate { Rate }
+
+// Returns `size^power (log size)^logs`.
+fn factor(size: Str, power: Int, logs: Int = 0) -> Term {
+  Term.single(size, Rate([Exponent(0), Exponent(power), Exponent(logs)]))
+}
+
+fn path_of(stages: [List<Int>]) -> List<Vector> {
+  stages.map(stage => stage.map(value => LogPolynomial(value)))
+}
+
+// The axes are log m and log n, in the order of the first ratio.
+test "a path is only an escape if it beats every rival, and keeps to the assumptions" {
+  challenger = factor("m", 2).times(factor("n", 1))
+  rivals = Set.of([factor("n", 4), factor("m", 2)])
+  expect is_escape(path_of([[2, 1]]), challenger, rivals, Assumptions())
+
+  expect not is_escape(path_of([[3, 2]]), challenger, rivals, Assumptions())
+  expect not is_escape(path_of([[1, 2]]), challenger, rivals, Assumptions())
+  expect not is_escape(path_of([[2, 1]]), challenger, rivals, Assumptions().and_at_most("m", "n"))
+}
+
+// The axes are log m, log log m, log n and log log n.
+test "a path is only an escape if real sizes can follow it" {
+  challenger = factor("m", 1, 1).times(factor("n", 1))
+  rivals = Set.of([factor("m", 2), factor("n", 2)])
+  expect is_escape(path_of([[1, 0, 1, 0], [0, 1, 0, 1]]), challenger, rivals, Assumptions())
+
+  // Equal sizes can't have logarithms that drift apart, and no logarithm keeps up with its size.
+  expect not is_escape(path_of([[1, 0, 1, 0], [0, 2, 0, 1]]), challenger, rivals, Assumptions())
+  expect not is_escape(path_of([[1, 1, 1, 1]]), challenger, rivals, Assumptions())
+}
