@@ -17,6 +17,7 @@ import ./ranking/assumptions
 import ./ranking/dominance
 import ./ranking/escape
 import ./terms/names
+import ./terms/order { has_fractions_only, never_outgrows }
 import ./terms/printing
 import ./terms/rate { Rate, exponential_level, log_level, power_level }
 import ./terms/term { Term }

@@ -34,3 +34,20 @@ pub proof fn simplifying_keeps_the_rank(cost: Cost, given: Assumptions) {
     if simpler.compare(cost, given) returns ranking { ranking == :same }
   }
 }
+
+spec fn has_fractional_exponents(cost: Cost) -> Bool {
+  every product in cost.terms { has_fractions_only(product) }
+}
+
+// A cost is within a single term just when none of its terms is the faster in any size.
+pub proof fn one_term_bounds_by_exponents(cost: Cost, bound: Cost) {
+  require has_fractional_exponents(cost), has_fractional_exponents(bound), bound.terms.size == 1
+
+  claim if cost.is_within(bound) returns is_bounded {
+    every large in bound.terms {
+      is_bounded == every small in cost.terms { never_outgrows(small, large) }
+    }
+  }
+
+  order.never_outgrows_itself(bound.terms.key_at(0))
+}

@@ -59,3 +59,20 @@ pub proof fn leading_exponent_decides(exponents: [Exponent]) {
 pub proof fn rates_are_found(product: Term) {
   claim every entry in product.rates { exponents_of(product, entry.0) == entry.1.exponents }
 }
+
+pub proof fn never_outgrows_itself(product: Term) {
+  claim never_outgrows(product, product)
+
+  prove every size: Text {
+    growth_order(exponents_of(product, size), exponents_of(product, size)) == 0
+  } by {
+    order_reverses(exponents_of(product, size), exponents_of(product, size))
+  }
+}
+
+proof fn order_reverses(a: [Exponent], b: [Exponent]) {
+  decreases a.size + b.size
+  claim growth_order(a, b) == -growth_order(b, a)
+
+  if a.size + b.size > 0 { order_reverses(later(a), later(b)) }
+}
