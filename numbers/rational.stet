@@ -19,6 +19,23 @@ pub spec fn Rational.is_ratio(self, top: Int, bottom: Int) -> Bool {
   @top() * bottom == top * @bottom()
 }
 
+pub spec fn Rational.is_in_lowest_terms(self) -> Bool {
+  every other: Rational {
+    if other.is_ratio(@top(), @bottom()) { @bottom() <= other.bottom() }
+  }
+}
+
+pub proof fn lowest_terms_are_unique(a: Rational, b: Rational) {
+  require a.is_in_lowest_terms(), b.is_in_lowest_terms(), a.is_ratio(b.top(), b.bottom())
+  claim a == b
+
+  prove b.is_ratio(a.top(), a.bottom())
+  prove a.bottom() == b.bottom()
+
+  a.numerator.equals_by_value(b.numerator)
+  a.denominator.equals_by_value(b.denominator)
+}
+
 pub fn Rational.new(numerator: Int, denominator: Int = 1) -> Rational {
   require denominator != 0
   claim result.is_ratio(numerator, denominator)
