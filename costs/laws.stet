@@ -51,3 +51,13 @@ pub proof fn one_term_bounds_by_exponents(cost: Cost, bound: Cost) {
 
   order.never_outgrows_itself(bound.terms.key_at(0))
 }
+
+pub proof fn equal_costs_print_alike(a: Cost, b: Cost) {
+  require a == b
+
+  claim if a.text() returns left {
+    if b.text() returns right { left == right }
+  }
+
+  printing.equal_sets_print_alike(a.terms, b.terms)
+}

@@ -2,14 +2,44 @@
 
 import ../numbers/exponent { Exponent }
 import ../numbers/notation { exponent_text, exponential_text }
+import ../numbers/sparse
 import ./rate { Rate, exponential_level, log_level, power_level }
 import ./term { Term }
 
 // Puts the terms that are fastest when all sizes are equal first, as in `m^2 + m n + n^2 + k`.
-pub fn sum_text(terms: Set<Term>) -> Text {
-  var ordered = terms.map(product => (overall_rate(product), product))
+pub fn sum_text(terms: Set<Term>) -> Text { join_fastest_first(in_text_order(terms)) }
+
+pub proof fn equal_sets_print_alike(a: Set<Term>, b: Set<Term>) {
+  require a == b
+  claim if sum_text(a) returns left {
+    if sum_text(b) returns right { left == right }
+  }
+
+  same_members_sorted(in_text_order(a), in_text_order(b), (x, y) => x.0 < y.0)
+}
+
+// Gives a set's terms one order, whichever they were added in, and however they compare in growth.
+fn in_text_order(terms: Set<Term>) -> List<(Text, Term)> {
+  claim sparse.has_rising_keys(result)
+  claim every entry in result { terms.has(entry.1) and entry.0 == term_text(entry.1) }
+  claim every product in terms {
+    any entry in result { entry.1 == product }
+  }
+
+  var entries = terms.map(product => (term_text(product), product))
+  entries.sort_with((a, b) => a.0 < b.0)
+  for at in 1..entries.size {
+    if entries[at - 1].0 == entries[at].0 { panic("two terms are printed alike") }
+  }
+
+  entries
+}
+
+fn join_fastest_first(take entries: List<(Text, Term)>) -> Text {
+  var ordered = List<(Rate, Term, Text)>()
+  for (text, product) in take entries { ordered.push((overall_rate(product), product, text)) }
   ordered.sort_with((a, b) => if a.0 == b.0 { a.1.comes_before(b.1) } else { a.0.compare(b.0) > 0 })
-  ordered.map(entry => term_text(entry.1)).join(" + ")
+  ordered.map(entry => entry.2[..]).join(" + ")
 }
 
 fn overall_rate(product: Term) -> Rate {
