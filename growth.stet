@@ -16,8 +16,9 @@ import ./numbers/primes
 import ./ranking/assumptions
 import ./ranking/dominance
 import ./ranking/escape
+import ./terms/fastest { are_covered, have_reduced_fractions, is_covered, is_sum, is_unbeaten }
 import ./terms/names
-import ./terms/order { has_fractions_only, never_outgrows }
+import ./terms/order { has_fractions_only, has_reduced_fractions, never_outgrows }
 import ./terms/printing
 import ./terms/rate { Rate, exponential_level, log_level, power_level }
 import ./terms/term { Term }
@@ -109,6 +110,9 @@ pub fn Cost.plus(self, other: Cost) -> Cost {
 
   claim accounts_for(result.terms, @terms, Assumptions())
   claim accounts_for(result.terms, other.terms, Assumptions())
+  claim if have_reduced_fractions(@terms) and have_reduced_fractions(other.terms) {
+    is_sum(result.terms, @terms, other.terms) and have_reduced_fractions(result.terms)
+  }
 
   total(@terms.union(other.terms))
 }
@@ -226,9 +230,23 @@ fn survivors(terms: Set<Term>, given: Assumptions) -> Set<Term> {
 
   claim accounts_for(result, terms, given)
 
+  spec is_plain = given.is_empty() and have_reduced_fractions(terms)
+  claim if is_plain { are_covered(terms, result) }
+  claim if is_plain {
+    every product in terms { result.has(product) == is_unbeaten(product, terms) }
+  }
+
   var kept = Set<Term>(), defeats = List<(read Term, read Term)>()
   for product in terms {
     invariant every (winner, loser) in defeats { displaces(winner, loser, given) }
+    invariant if is_plain {
+      every stayer in kept { is_unbeaten(stayer, terms) }
+    }
+
+    invariant if is_plain {
+      every (winner, loser) in defeats { terms.has(loser) and never_outgrows(loser, winner) }
+    }
+
     invariant every loser in terms {
       _rest.has(loser) or kept.has(loser) or any defeat in defeats { defeat.1 == loser }
     }
@@ -245,6 +263,10 @@ fn survivors(terms: Set<Term>, given: Assumptions) -> Set<Term> {
       any rival in kept { displaces(rival, defeat.1, given) }
     }
 
+    invariant if is_plain {
+      every defeat in defeats[..at] { is_covered(defeat.1, kept) }
+    }
+
     if not kept.has(winner) and find_winner(kept, loser, given) is none {
       panic("a term was dropped, but none that's kept bounds it")
     }
@@ -257,6 +279,13 @@ fn find_winner(rivals: Set<Term>, loser: Term, given: Assumptions) -> read Term?
   claim if result is some(winner) { rivals.has(winner) and displaces(winner, loser, given) }
   claim if result is none {
     every rival in rivals { not displaces(rival, loser, given) }
+  }
+
+  claim if given.is_empty() and have_reduced_fractions(rivals) and has_reduced_fractions(loser) {
+    match result {
+      some(winner) => never_outgrows(loser, winner)
+      none => is_unbeaten(loser, rivals)
+    }
   }
 
   for rival in rivals {
@@ -275,6 +304,14 @@ spec fn accounts_for(kept: Set<Term>, terms: Set<Term>, given: Assumptions) -> B
 
 // If two sizes never exceed each other, different terms can grow equally fast, and one has to stay.
 fn displaces(winner: Term, loser: Term, given: Assumptions) -> Bool {
+  claim if given.is_empty() and has_reduced_fractions(winner) and has_reduced_fractions(loser) {
+    result == (winner != loser and never_outgrows(loser, winner))
+  } by {
+    if never_outgrows(loser, winner) and never_outgrows(winner, loser) {
+      order.equally_fast_terms_are_equal(winner, loser)
+    }
+  }
+
   winner != loser
     and dominance.is_within(loser, winner, given)
     and (not dominance.is_within(winner, loser, given) or winner.comes_before(loser))

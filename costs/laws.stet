@@ -61,3 +61,32 @@ pub proof fn equal_costs_print_alike(a: Cost, b: Cost) {
 
   printing.equal_sets_print_alike(a.terms, b.terms)
 }
+
+pub proof fn equal_costs_have_equal_sums(a: Cost, b: Cost, other: Cost) {
+  require a == b
+
+  claim if a.plus(other) returns left {
+    if b.plus(other) returns right { left == right }
+  }
+}
+
+pub proof fn addition_associates(a: Cost, b: Cost, c: Cost) {
+  require have_reduced_fractions(a.terms)
+  require have_reduced_fractions(b.terms)
+  require have_reduced_fractions(c.terms)
+
+  claim if a.plus(b) returns first
+      and first.plus(c) returns left
+      and b.plus(c) returns last
+      and a.plus(last) returns right {
+    left == right
+  }
+
+  if a.plus(b) returns first
+      and first.plus(c) returns left
+      and b.plus(c) returns last
+      and a.plus(last) returns right {
+    fastest.early_drops_are_harmless(a.terms, b.terms, c.terms, first.terms, left.terms)
+    fastest.early_drops_are_harmless(b.terms, c.terms, a.terms, last.terms, right.terms)
+  }
+}
