@@ -4,7 +4,9 @@
 import growth { Assumptions, parse }
 import random { Rng }
 
-import ./model { Curve, Family, can_escape, formula, names, random_term }
+import ./model {
+  Curve, Family, Pool, can_escape, formula, log_of_three, multiples, names, one, random_term,
+}
 
 fn random_order(edit rng: Rng, sizes: Size) -> List<(Int, Int)> {
   List.filled_by(rng.below(2 * sizes - 1), _ => (rng.below(sizes), rng.below(sizes)))
@@ -17,13 +19,13 @@ fn assume(ordered: [(Int, Int)]) -> Assumptions {
 }
 
 // Tries terms against sums in which no one term bounds them. Returns how many were bounded.
-fn check_bounds(rounds: Int, sizes: Size, reach: [Int; 3], choices: [Curve]) -> Int {
+fn check_bounds(rounds: Int, sizes: Size, pool: Pool, choices: [Curve]) -> Int {
   var rng = random.new(7), bounded = 0, disagreements = ""
   for _ in 0..rounds {
-    term = random_term(edit rng, sizes, reach)
+    term = random_term(edit rng, sizes, pool)
     ordered = random_order(edit rng, sizes)
     rivals = List
-      .filled_by(3 + rng.below(8), _ => random_term(edit rng, sizes, reach))
+      .filled_by(3 + rng.below(8), _ => random_term(edit rng, sizes, pool))
       .filter(rival => can_escape(term, [rival], ordered, Family {}.curves()))
     if rivals.size < 2 { continue }
 
@@ -48,13 +50,13 @@ test "powers and logarithms of two sizes are ranked as the model ranks them" {
     log_log_log: [-2, 0, 2],
   }
 
-  expect check_bounds(500, 2, [0, 1, 1], family.curves()) > 30
+  expect check_bounds(500, 2, multiples([0, 1, 1]), family.curves()) > 30
 }
 
 test "powers and logarithms of three sizes are ranked as the model ranks them" {
   set_time_limit(120s)
   family = Family { t: [0, 1, 2, 4], log: [-4, 0, 1, 2, 4, 8], log_log: [-2, 0, 2, 4] }
-  expect check_bounds(500, 3, [0, 1, 1], family.curves()) > 30
+  expect check_bounds(500, 3, multiples([0, 1, 1]), family.curves()) > 30
 }
 
 test "exponentials of two sizes are ranked as the model ranks them" {
@@ -67,7 +69,49 @@ test "exponentials of two sizes are ranked as the model ranks them" {
     shifts: [-8, -4, -2, 0, 2, 4, 8],
   }
 
-  expect check_bounds(250, 2, [1, 1, 1], family.curves()) > 15
+  expect check_bounds(250, 2, multiples([1, 1, 1]), family.curves()) > 15
+}
+
+test "sums with log log are ranked as the model ranks them" {
+  set_time_limit(120s)
+  family = Family {
+    t: [0, 2, 3, 4, 8],
+    log: [-4, -2, 0, 2, 3, 4, 8],
+    log_log: [-4, -2, 0, 2, 4, 6],
+    log_log_log: [-2, 0, 2],
+  }
+
+  expect check_bounds(300, 2, multiples([0, 1, 1, 1]), family.curves()) > 15
+}
+
+test "sums with fractional or irrational exponents are ranked as the model ranks them" {
+  set_time_limit(120s)
+  family = Family {
+    t: [0, 1, 2, 3, 4, 5, 7],
+    log: [-8, -4, -2, 0, 1, 2, 3, 4, 8],
+    log_log: [-2, 0, 2, 4],
+  }
+
+  unit = each(one / 6, log_of_three)
+  expect check_bounds(300, 2, multiples([0, 3, 1], unit), family.curves()) > 15
+}
+
+// Adds two random terms, and returns whether the assumptions dropped one of them.
+fn check_drop(edit rng: Rng, sizes: Size, pool: Pool) -> Bool {
+  (a, b) = (random_term(edit rng, sizes, pool), random_term(edit rng, sizes, pool))
+  ordered = random_order(edit rng, sizes)
+
+  (left, right) = (parse(formula(a)), parse(formula(b)))
+  sum = left.plus(right).simplified(assume(ordered))
+  choices = Family { log: [-4, 0, 4] }.curves()
+  match (can_escape(a, [b], ordered, choices), can_escape(b, [a], ordered, choices)) {
+    (true, true) => expect sum == left.plus(right) and sum != left and sum != right
+    (true, false) => expect sum == left
+    (false, true) => expect sum == right
+    (false, false) => expect sum == left or sum == right
+  }
+
+  sum != left.plus(right)
 }
 
 test "a term is dropped just when the model finds that the other bounds it" {
@@ -75,22 +119,38 @@ test "a term is dropped just when the model finds that the other bounds it" {
   var rng = random.new(11), dropped = 0
   for _ in 0..4_000 {
     sizes = 1 + rng.below(6)
-    reach = [rng.below(2), 2, 1]
-    (a, b) = (random_term(edit rng, sizes, reach), random_term(edit rng, sizes, reach))
-    ordered = random_order(edit rng, sizes)
-
-    (left, right) = (parse(formula(a)), parse(formula(b)))
-    sum = left.plus(right).simplified(assume(ordered))
-    choices = Family { log: [-4, 0, 4] }.curves()
-    match (can_escape(a, [b], ordered, choices), can_escape(b, [a], ordered, choices)) {
-      (true, true) => expect sum == left.plus(right) and sum != left and sum != right
-      (true, false) => expect sum == left
-      (false, true) => expect sum == right
-      (false, false) => expect sum == left or sum == right
-    }
-
-    if sum != left.plus(right) { dropped += 1 }
+    pool = multiples([rng.below(2), 2, 1])
+    if check_drop(edit rng, sizes, pool) { dropped += 1 }
   }
 
   expect dropped > 300
+}
+
+// Sums of these often tie, as 1/2 + 1/3 + 1/6 and 1 do, or nearly, as 3/2 and log_2(3) do.
+const awkward = [
+  -log_of_three,
+  -one,
+  -one / 2,
+  0,
+  one / 6,
+  one / 3,
+  one / 2,
+  one,
+  3 * one / 2,
+  log_of_three,
+]
+
+test "the same goes for fractions, irrational exponents and log log" {
+  set_time_limit(120s)
+  var rng = random.new(13), dropped = 0
+  for _ in 0..2_000 {
+    sizes = 1 + rng.below(4)
+    pool = List.filled_by(
+      4,
+      _ => List.filled_by(1 + rng.below(3), _ => awkward[rng.below(awkward.size)]),
+    )
+    if check_drop(edit rng, sizes, pool) { dropped += 1 }
+  }
+
+  expect dropped > 150
 }

@@ -3,26 +3,45 @@
 
 import random { Rng }
 
-// The exponents of `2^x`, `x` and `log x`, for each size x.
-pub type Term = List<[Int; 3]>
+// The exponents of `2^x`, `x`, `log x` and `log log x`, for each size x.
+pub type Term = List<[Int; 4]>
+
+// An exponent is counted in 6,000ths. log_2(3) is rounded to 1.585, which changes the sign of no
+// sum that has it fewer than 40 times, along with some sixths.
+pub const one = 6_000
+pub const log_of_three = 9_510
 
 pub const names = ["a", "b", "c", "d", "e", "f"]
 
 pub fn formula(term: Term) -> Text {
   List
     .filled_by(term.size, at => {
-      "2^({term[at][0]} {names[at]}) {names[at]}^{term[at][1]} (log {names[at]})^{term[at][2]}"
+      (x, powers) = (names[at], term[at].map(written))
+      "2^({powers[0]} {x}) {x}^{powers[1]} (log {x})^{powers[2]} (log log {x})^{powers[3]}"
     })
     .join(" ")
 }
 
-// `reach` gives the largest magnitude of each kind of exponent.
-pub fn random_term(edit rng: Rng, sizes: Size, reach: [Int; 3]) -> Term {
-  var term = List.filled(sizes, [0; 3])
+fn written(exponent: Int) -> Text {
+  if exponent != 0 and exponent % log_of_three == 0 {
+    "({exponent / log_of_three} log_2(3))"
+  } else {
+    "({exponent} / {one})"
+  }
+}
+
+// The exponents to draw from, for each kind of factor. Any later kinds are left out.
+pub type Pool = List<List<Int>>
+
+// `reach` gives the largest multiple of the unit, for each kind of factor.
+pub fn multiples(reach: [Int], unit: Int = one) -> Pool {
+  reach.map(most => List.filled_by(2 * most + 1, at => (at - most) * unit))
+}
+
+pub fn random_term(edit rng: Rng, sizes: Size, pool: Pool) -> Term {
+  var term = List.filled(sizes, [0; 4])
   for edit exponents in term {
-    for kind in 0..3 {
-      exponents[kind] = rng.below(2 * reach[kind] + 1) - reach[kind]
-    }
+    for kind, values in pool { exponents[kind] = values[rng.below(values.size)] }
   }
 
   term
@@ -30,13 +49,13 @@ pub fn random_term(edit rng: Rng, sizes: Size, reach: [Int; 3]) -> Term {
 
 // A scale is a product of powers of t, log t, log log t and so on. Its exponents, counted in
 // quarters, are the digits of a number in base 100, so a larger number is a faster scale.
-const places = [10_000_000_000, 100_000_000, 1_000_000, 10_000, 100, 1]
+const places = [1_000_000_000_000, 10_000_000_000, 100_000_000, 1_000_000, 10_000, 100, 1]
 const whole = 4
 
 // A multiple of a scale, in the logarithm of one kind of factor. The weight is in quarters.
 pub data Piece { kind: Int, scale: Int, weight: Int }
 
-// A size x as a function of t. The pieces add up to x, log x and log log x, apart from constants.
+// A size x as a function of t. The pieces add up to x and its first three logarithms, apart from constants.
 pub data Curve { order: (Int, Int, Int), pieces: List<Piece> }
 
 // Returns `multiple * scale + shift * log(scale)`, or none if the scale doesn't grow.
@@ -50,6 +69,7 @@ fn curve(powers: [Int; 4], multiple: Int, shift: Int) -> Curve? {
   pieces.push(Piece { kind: 0, scale, weight: multiple })
   pieces.push(Piece { kind: 0, scale: whole * places[leading + 1], weight: shift })
   pieces.push(Piece { kind: 2, scale: whole * places[leading + 2], weight: whole })
+  pieces.push(Piece { kind: 3, scale: whole * places[leading + 3], weight: whole })
   pieces.retain(piece => piece.weight != 0)
   Curve { order: (scale, multiple, shift), pieces }
 }
