@@ -5,7 +5,8 @@ import growth { Assumptions, parse }
 import random { Rng }
 
 import ./model {
-  Curve, Family, Pool, can_escape, formula, log_of_three, multiples, names, one, random_term,
+  Curve, Family, Pool, can_escape, formula, log_of_three, multiples, names, one, outgrows,
+  random_term,
 }
 
 fn random_order(edit rng: Rng, sizes: Size) -> List<(Int, Int)> {
@@ -127,7 +128,7 @@ test "a term is dropped just when the model finds that the other bounds it" {
 }
 
 // Sums of these often tie, as 1/2 + 1/3 + 1/6 and 1 do, or nearly, as 3/2 and log_2(3) do.
-const awkward = [
+const awkward: List<Int> = [
   -log_of_three,
   -one,
   -one / 2,
@@ -153,4 +154,36 @@ test "the same goes for fractions, irrational exponents and log log" {
   }
 
   expect dropped > 150
+}
+
+// Picks a curve for each size first, and then rivals and assumptions that leave it little room.
+// That reaches more sizes than a search of every curve could.
+fn check_planted_escape(edit rng: Rng, sizes: Size, pool: Pool, choices: [Curve]) {
+  picks = List.filled_by(sizes, _ => rng.below(choices.size))
+  ordered = random_order(edit rng, sizes)
+    .filter(((a, b)) => { choices[picks[a]].order <= choices[picks[b]].order })
+
+  term = random_term(edit rng, sizes, pool)
+  rivals = List
+    .filled_by(40, _ => random_term(edit rng, sizes, pool))
+    .filter(rival => outgrows(term, rival, picks, choices))
+  if rivals.is_empty() { return }
+
+  (left, right) = (parse(formula(term)), parse(rivals.map(formula).join(" + ")))
+  expect not left.is_within(right, assume(ordered))
+}
+
+test "a sum never bounds a term that the model has seen outgrow it" {
+  set_time_limit(120s)
+  (sizes, pool): (Size, Pool) = each(
+    (3, multiples([1, 1, 1, 1])),
+    (4, multiples([1, 1, 1])),
+    (5, multiples([0, 1, 1, 1])),
+    (3, [[0], awkward, awkward]),
+  )
+
+  family = Family { log: [-4, 0, 4], log_log: [0, 2, 4], multiples: [4, 8], shifts: [-4, 0, 4] }
+  choices = family.curves()
+  var rng = random.new(17)
+  for _ in 0..400 { check_planted_escape(edit rng, sizes, pool, choices) }
 }

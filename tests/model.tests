@@ -55,7 +55,8 @@ const whole = 4
 // A multiple of a scale, in the logarithm of one kind of factor. The weight is in quarters.
 pub data Piece { kind: Int, scale: Int, weight: Int }
 
-// A size x as a function of t. The pieces add up to x and its first three logarithms, apart from constants.
+// A size x as a function of t. The pieces add up to x and its first three logarithms, apart from
+// constants.
 pub data Curve { order: (Int, Int, Int), pieces: List<Piece> }
 
 // Returns `multiple * scale + shift * log(scale)`, or none if the scale doesn't grow.
@@ -114,7 +115,7 @@ pub fn can_escape(term: Term, rivals: [Term], ordered: [(Int, Int)], choices: [C
 }
 
 // Finds the fastest scale that doesn't cancel in the logarithm of the ratio.
-fn outgrows(term: Term, rival: Term, picks: [Int], choices: [Curve]) -> Bool {
+pub fn outgrows(term: Term, rival: Term, picks: [Int], choices: [Curve]) -> Bool {
   var ceiling = Int.max_value()
   loop {
     var fastest = 0, weight = 0
