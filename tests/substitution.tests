@@ -1,4 +1,6 @@
-import growth { Amount, Fraction, at_most, parse }
+import growth { Amount, Assumptions, Fraction, at_most, parse }
+
+import ./evaluating { Point, expect_tight, points, read_formula }
 
 fn with_n(text: Str, amount: Amount) -> Text { parse(text).substitute("n", amount).formula() }
 fn about(text: Str) -> Amount { :about(parse(text)) }
@@ -45,4 +47,52 @@ test "a result that a cost can't hold is refused" {
   expect with_n("log n", about("m / p")) fails :log_of_quotient
   expect with_n("n^lg(3)", about("m^lg(7)")) fails :irrational_product
   expect with_n("2^(log_3(5) n)", :log(Fraction(7), "m")) fails :irrational_product
+}
+
+// Puts the amount's value, rounded up to 1, in place of i.
+fn expect_same_values(text: Str, amount: Amount, written: Str, given: Assumptions = Assumptions()) {
+  (before, value) = (read_formula(text), read_formula(written))
+  expect_tight(parse(text).substitute("i", amount, given), points(given), at => {
+    before.bits(Point { ..at, i: max(value.bits(at), 0.0) })
+  })
+}
+
+test "substituting a cost is like putting in its value" {
+  text = each("i", "i^2 + k", "sqrt(i) log i", "i^log_2(3) / m", "n log log i + i", "k log^2 i")
+  amount = each("1", "1 / k", "n^2", "k m", "k + m", "m log n + sqrt(n)", "log n", "2^k + m")
+  expect_same_values(text, about(amount), amount)
+}
+
+test "the same goes for a size that divides" {
+  (text, amount) = each(
+    ("n / i + i", "m^2"),
+    ("1 / (i log i)", "n log n"),
+    ("m / log log i", "2^k"),
+    ("i / log i", "k + m"),
+    ("sqrt(i) log i / log log i + n", "k^2 + m log m"),
+    ("i", "n / m"),
+    ("i^2 + k", "n / log m + k"),
+  )
+
+  expect_same_values(text, about(amount), amount)
+}
+
+test "the same goes under assumptions" {
+  given = at_most("k", "m").and_at_most("m", "n")
+  text = each("i + m", "k / i", "n / i + i^2", "i^log_2(3) + k m")
+  amount = each("n / m", "k + m", "m n / k", "k / m", "k log k + n log m")
+  expect_same_values(text, about(amount), amount, given)
+}
+
+test "substituting an exact amount is like putting in its value, even in an exponential" {
+  text = each("2^i", "i 3^i + m^2", "n 2^(i/2) log i", "k / 1.5^i + 2^k")
+  (amount, written): (Amount, Text) = each(
+    (:size("m"), "m"),
+    (:sum("k", "m"), "k + m"),
+    (:sum("m", "m"), "2 m"),
+    (:log(Fraction(2), "m"), "log_2(m)"),
+    (:log(Fraction(4), "n"), "log_4(n)"),
+  )
+
+  expect_same_values(text, amount, written)
 }
