@@ -96,6 +96,19 @@ pub fn add(a: F64, b: F64) -> F64 {
   if a == b { a + 1.0 } else { max(a, b) + (1.0 + (-(a - b).abs()).exp2()).log2() }
 }
 
+// Adds up `step(0)` to `step(last)`. Away from both ends it takes runs of steps together, since
+// there they're either nearly equal or too small to matter.
+pub fn add_up(last: F64, step: fn(F64) -> F64) -> F64 {
+  var total = step(0.0), next = 1.0
+  while next <= last {
+    run = (min(next, last - next + 1.0) / 3.0).ceil()
+    total = add(total, run.log2() + step(next + (run / 2.0).floor()))
+    next += run
+  }
+
+  total
+}
+
 // Each size is about the logarithm of the one two places later.
 const trial_bits = [0.0, 2.0, 5.0, 40.0, 1e6, 1e12]
 
@@ -110,7 +123,8 @@ pub fn points(given: Assumptions = Assumptions()) -> List<Point> {
 }
 
 // Expects the cost to be within a factor of 16 of what's measured, from above and below. At the
-// largest size, even log log n is 40.
+// largest size, even log log n is 40. A right answer's constant can be larger, as it is for a
+// geometric series whose ratio is near 1, so the cases have to be ones where it isn't.
 pub fn expect_tight(cost: Cost, trials: [Point], measure: fn(Point) -> F64) {
   formula = read_formula(cost.formula())
   var compared = 0

@@ -1,5 +1,6 @@
-import growth { Amount, Fraction, at_most, parse }
+import growth { Amount, Assumptions, Fraction, at_most, parse }
 
+import ./evaluating { Formula, Point, add, add_up, expect_tight, points, read_formula }
 import ./measuring { value_at, work_at }
 
 fn sum(text: Str, last: Amount = :size("n")) -> Text { parse(text).sum_over("i", last).formula() }
@@ -66,4 +67,78 @@ test "a sum keeps pace with the loop that it describes" {
   powers: List<(Text, F64)> = [("0", 0.0), ("{power + 1.0}", power + 1.0)]
   ratios = [1e20, 1e100].map(n => count_loop(power, logs, n) / value_at(cost, powers, n))
   expect 0.85 < ratios[1] / ratios[0] < 1.15
+}
+
+test "a sum keeps pace with the doubling loop that it describes" {
+  (power, logs) = (each(-1.0, -0.5, 0.0, 0.5, 2.0), each(-2..3))
+  cost = parse("i^{power} (log i)^{logs}").sum_over_doubling("i", :size("n"))
+  powers: List<(Text, F64)> = [("0", 0.0), ("{power}", power)]
+  ratios = [100, 450].map(doublings => {
+    steps = List.filled_by(doublings + 1, at => work_at(F64(at).exp2(), power, logs))
+    steps.sum() / value_at(cost, powers, F64(doublings).exp2())
+  })
+
+  expect 0.85 < ratios[1] / ratios[0] < 1.15
+}
+
+// `last` and the result are in bits. Past 2^45, this takes all the steps between two powers of 2
+// together.
+fn count_steps(body: Formula, at: Point, last: F64) -> F64 {
+  early_count = min(last, 45.0).exp2().round()
+  early = add_up(early_count - 1.0, j => body.bits(Point { ..at, i: (j + 1.0).log2() }))
+  if last < 46.0 { return early }
+  add(early, add_up(last.floor() - 46.0, j => j + 45.0 + body.bits(Point { ..at, i: j + 45.5 })))
+}
+
+fn expect_counted(text: Str, last: Amount, written: Str, given: Assumptions = Assumptions()) {
+  (body, end) = (read_formula(text), read_formula(written))
+  expect_tight(parse(text).sum_over("i", last, given), points(given), at => {
+    count_steps(body, at, max(end.bits(at), 0.0))
+  })
+}
+
+fn expect_counted_by_doubling(text: Str, written: Str, given: Assumptions = Assumptions()) {
+  (body, end) = (read_formula(text), read_formula(written))
+  cost = parse(text).sum_over_doubling("i", :about(parse(written)), given)
+  expect_tight(cost, points(given), at => {
+    add_up(max(end.bits(at), 0.0).floor(), i => body.bits(Point { ..at, i }))
+  })
+}
+
+const bodies = [
+  "m + i",
+  "n / i + k",
+  "k sqrt(i) log i + m log log i",
+  "m / (i log i) + k / i^2",
+  "i^log_2(3) / m + n log i / i",
+  "m / log i + n / 2^i",
+]
+
+test "sums in several sizes are tight" {
+  (text, last) = (bodies[each(0..bodies.size)], each("n", "k + m", "sqrt(m)", "log n"))
+  expect_counted(text, :about(parse(last)), last)
+  expect_counted_by_doubling(text, last)
+}
+
+test "sums are tight wherever their assumptions hold" {
+  given = at_most("k", "m").and_at_most("m", "n")
+  (text, last) = (bodies[each(0..bodies.size)], each("n", "k", "k + m"))
+  expect_counted(text, :about(parse(last)), last, given)
+  expect_counted_by_doubling(text, last, given)
+}
+
+test "a loop up to a quotient is tight, whether or not that can be under 1" {
+  given = each(Assumptions(), at_most("m", "n"))
+  expect_counted(each("m + i", "k + m / i^2"), :about(parse("n / m")), "n / m", given)
+  expect_counted_by_doubling("k i + m / i", "n / m", given)
+}
+
+test "sums of exponentials are tight" {
+  expect_counted("k 1.5^i / i", :size("m"), "m")
+
+  text = each("2^i + m", "k 1.5^i log i", "n i / 2^i + 2^(i/2)")
+  (last, written): (Amount, Text) =
+    each((:size("m"), "m"), (:sum("k", "m"), "k + m"), (:log(Fraction(2), "n"), "log n"))
+
+  expect_counted(text, last, written)
 }

@@ -1,5 +1,6 @@
-import growth { Fraction, Positive, Recurrence, at_most, parse }
+import growth { Assumptions, Fraction, Positive, Recurrence, at_most, parse }
 
+import ./evaluating { Point, add, add_up, expect_tight, points, read_formula }
 import ./measuring { value_at, work_at }
 
 fn split(parts: Positive, divisor: Positive, work: Str) -> Recurrence {
@@ -72,4 +73,44 @@ test "a solution keeps pace with the recursion that it describes" {
   })
 
   expect 0.85 < ratios[1] / ratios[0] < 1.15
+}
+
+test "solutions in several sizes are tight, wherever their assumptions hold" {
+  (parts, part_size) = each(
+    (1, Fraction(1, 2)),
+    (2, Fraction(1, 2)),
+    (3, Fraction(1, 2)),
+    (2, Fraction(1, 4)),
+    (3, Fraction(2, 3)),
+  )
+  (work, base_case) = each(
+    ("n + m", "1"),
+    ("m n / log n + k", "m"),
+    ("n^2 / m + sqrt(n) log n", "k^2"),
+    ("k n^log_2(3) + m log log n", "k + m"),
+    ("4^n + m / n", "1 / k"),
+  )
+
+  given = each(Assumptions(), at_most("k", "m").and_at_most("m", "n"))
+  recurrence = Recurrence {
+    size: "n",
+    parts,
+    part_size,
+    work: parse(work),
+    base_case: parse(base_case),
+  }
+
+  // At n = 1 there's only the base case. See the open question in NOTES.md.
+  splitting = points(given).filter(at => at.n > 0.0)
+  (each_part, each_leaf) = (read_formula(work), read_formula(base_case))
+  (branching, shrinkage) =
+    (F64(parts).log2(), (F64(part_size.denominator) / F64(part_size.numerator)).log2())
+  expect_tight(recurrence.solve(given), splitting, at => {
+    depth = (at.n / shrinkage).ceil()
+    inner = add_up(depth - 1.0, level => {
+      level * branching + each_part.bits(Point { ..at, n: at.n - level * shrinkage })
+    })
+
+    add(inner, depth * branching + each_leaf.bits(at))
+  })
 }
