@@ -46,6 +46,7 @@ test "a loop that doubles" {
   expect doubling("1 / log i") == "log log n"
   expect doubling("1 / 2^i") == "1"
   expect doubling("2^i") fails :inexact_exponent
+  expect parse("i^2 + m").sum_over_doubling("i", :size("n"), at_most("m", "n")).formula() == "n^2"
 }
 
 // Once i is large, this takes runs of i / 100 terms together, since they're nearly equal.
@@ -112,6 +113,7 @@ const bodies = [
   "m / (i log i) + k / i^2",
   "i^log_2(3) / m + n log i / i",
   "m / log i + n / 2^i",
+  "1 / (k i)",
 ]
 
 test "sums in several sizes are tight" {

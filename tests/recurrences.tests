@@ -89,6 +89,7 @@ test "solutions in several sizes are tight, wherever their assumptions hold" {
     ("n^2 / m + sqrt(n) log n", "k^2"),
     ("k n^log_2(3) + m log log n", "k + m"),
     ("4^n + m / n", "1 / k"),
+    ("1 / (m n)", "1 / k"),
   )
 
   given = each(Assumptions(), at_most("k", "m").and_at_most("m", "n"))
