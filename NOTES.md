@@ -3,6 +3,7 @@
 ## Open questions
 - **Should `O (n) + m` be refused, as `O(n) + m` is?** Today its `O` is a size, since the parentheses don't wrap the whole formula. Not all such text can be refused: `O (log n)^1.5` is a printed formula, and has to read back.
 - **Does rule 6 have to hold from below for a recurrence at n = 1?** There T is just the base case, but the solution counts the work at least once. So `T(n) = 2 T(n/2) + m` with `T(1) = 1` is solved as `m n`, which is tight for every n over 1, and only an upper bound at 1. No sum of products is tight at both.
+- **Should rule 8 hold past the parser's limits?** Calls can build a cost with 100 nested logarithms, or an exponent of over 5,000 digits. Today its printed form is refused by `parse`, rather than read back.
 
 ## Rules that must always hold
 1. A term is dropped only when another provably grows at least as fast.

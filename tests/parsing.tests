@@ -131,3 +131,19 @@ test "logarithms whose base is a size nest as deep as others" {
 test "a high power of a sum has all of its terms" {
   expect parse("lg(o n)^429").formula().count(" + ") == 429
 }
+
+test "a logarithm's base may be a number or a fraction in parentheses" {
+  expect parse(each("n^log_(3)(9)", "n^log_(3/2)(2.25)")).formula() == "n^2"
+  expect tidied("log_(m) n") == "6: expected a number"
+}
+
+test "a cost reads back up to the parser's limits, and past them it's refused" {
+  var deep = parse("n")
+  for _ in 0..99 { deep = deep.log() }
+  expect parse(deep.formula()) == deep
+  expect tidied(deep.log().formula()) == "1: a formula can't be nested over 100 deep"
+
+  long = parse("n^1" + "0".repeat(4_999))
+  expect parse(long.formula()) == long
+  expect tidied(long.power(10).formula()) == "3: a number can't have over 5000 digits"
+}
