@@ -59,14 +59,34 @@ An amount is `:size("m")`, `:sum("k", "m")`, `:log(Fraction(2), "m")` or `:about
 - Comparing everyday costs takes microseconds. A sum of 400 terms in 20 sizes took a third of a second, and the hardest random sums in 8 sizes, with irrational exponents, took 3 seconds. At worst the time is exponential in the number of sizes. Products and whole powers of sums are multiplied out, so `(a + b + c)^1000` is huge. Put a time limit on formulas from strangers.
 
 ## How far it's checked
-Proved, for calls that return:
-- Adding a cost to itself gives an equal cost, and `a.plus(b)` has the same terms as `b.plus(a)`.
-- Adding or simplifying drops a term only if the package's test of two terms says that another grows at least as fast.
-- `compare` says `:same` exactly when `is_within` holds both ways, which it does for equal costs.
+Every proof is about calls that return. None rules out a panic, or a search that never ends.
 
-Only tested:
-- That the test of two terms, and `is_within`, are right about growth. Both are compared with an independent model that tries concrete ways for the sizes to grow. ranking/escape.stet gives the argument for why the search misses none.
-- That the printed form doesn't depend on the order or grouping of additions, and reads back as the same cost.
+### Proved
+For all costs:
+- Adding a cost to itself gives an equal cost, and `a.plus(b)` equals `b.plus(a)`.
+- Adding or simplifying keeps just the terms that no other displaces, going by the package's test of two terms, and invents none.
+- `compare` says `:same` exactly when `is_within` holds both ways, which it does for equal costs. It says `:grows_faster` or `:grows_slower` exactly when it holds one way.
+- One size is taken not to exceed another just when they're the same size, or a chain of stated assumptions says so.
+- Terms, their rates of growth and their exponents stay in the form that `==` relies on: their parts are sorted, and none is repeated or redundant.
+
+For costs with no assumptions, whose exponents are all fractions. That covers `n^1.5`, `2^(n/3)` and `log log n`, but not `3^n` or `n^log_2(3)`:
+- The test of two terms is right by the textbook's rule, which terms/order.stet states: in each size, compare the exponents of `2^n`, `n`, `log n` and so on, and the first difference decides. So is `is_within`, when the bound is one term.
+- If the fractions are in lowest terms, then two terms that grow equally fast by that rule are `==`, and a sum keeps just the terms that no other is as fast as.
+- If they're in lowest terms, `(a + b) + c` equals `a + (b + c)`. So no order or grouping of additions changes the result.
+
+### Checked on every call
+The package checks these itself, and would panic rather than give an answer that broke one. It's proved that no such answer is returned. That the checks never fail is only tested.
+- Each term that's dropped is bounded by one that's kept, going by the test of two terms. From that it's proved that a sum is never ranked below its parts, and that simplifying doesn't change a cost's rank.
+- When a term is within another only because of assumptions, there's a way to move its growth onto larger sizes that shows it.
+- When a term is said to outgrow a sum of several, there's a way for the sizes to grow that shows it. This check shares the search's description of the problem, and both this and the one above use the package's arithmetic on terms, which is only tested.
+- No two terms of a cost are printed alike. From that it's proved that equal costs are printed alike, however they were built.
+- Reducing a fraction leaves no remainder. From that it's proved that fractions are added, multiplied and divided exactly.
+
+### Only tested
+- That the textbook's rule and the checks above agree with real growth, and that the searches miss nothing. So it's only tested that a sum bounds a term when none of its own terms does, and that assumptions don't bound one term by another when the package says so. An independent model tries concrete ways for the sizes to grow, with fractions, `log_2(3)`, exponentials and `log log`. ranking/escape.stet gives the argument for why its search misses none.
+- That fractions are in lowest terms, that a logarithm's base has one spelling, and all arithmetic on irrational exponents.
+- That the grouping of additions doesn't matter when an exponent is irrational, or under assumptions.
+- That a printed cost reads back as the same cost, within the parser's limits.
 - That `log_` and one letter is never a size, for every letter in Unicode, and is read or refused as its written-out cost is.
-- Sums and recurrences, against textbook answers and against work that's counted numerically.
-- Products, powers, logarithms, substitution, parsing and the exact arithmetic.
+- Substitutions, sums over loops and recurrences. They're compared with textbook answers, and with values and work that are counted numerically, in three sizes and under assumptions, by code that doesn't use the package's parser.
+- Products, powers, logarithms and parsing.
