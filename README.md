@@ -64,7 +64,7 @@ Every proof is about calls that return. None rules out a panic, or a search that
 ### Proved
 For all costs:
 - Adding a cost to itself gives an equal cost, and `a.plus(b)` equals `b.plus(a)`.
-- Adding or simplifying keeps just the terms that no other displaces, going by the package's test of two terms, and invents none.
+- Adding or simplifying invents no term. It drops one just when the package's test of two terms says that another grows faster, or as fast and wins the tie-break.
 - `compare` says `:same` exactly when `is_within` holds both ways, which it does for equal costs. It says `:grows_faster` or `:grows_slower` exactly when it holds one way.
 - One size is taken not to exceed another just when they're the same size, or a chain of stated assumptions says so.
 - Terms, their rates of growth and their exponents stay in the form that `==` relies on: their parts are sorted, and none is repeated or redundant.

@@ -114,7 +114,13 @@ pub fn Cost.plus(self, other: Cost) -> Cost {
     is_sum(result.terms, @terms, other.terms) and have_reduced_fractions(result.terms)
   }
 
-  total(@terms.union(other.terms))
+  both = @terms.union(other.terms)
+  prove every product in both {
+    belongs_in_sum(product, self, other)
+      == every rival in both { not displaces(rival, product, Assumptions()) }
+  }
+
+  total(both)
 }
 
 spec fn belongs_in_sum(product: Term, a: Cost, b: Cost) -> Bool {

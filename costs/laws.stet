@@ -68,8 +68,13 @@ pub proof fn equal_costs_have_equal_sums(a: Cost, b: Cost, other: Cost) {
   claim if a.plus(other) returns left {
     if b.plus(other) returns right { left == right }
   }
+
+  prove every product: Term {
+    belongs_in_sum(product, a, other) == belongs_in_sum(product, b, other)
+  }
 }
 
+// With the laws above, this lets a sum be regrouped and reordered in any way.
 pub proof fn addition_associates(a: Cost, b: Cost, c: Cost) {
   require have_reduced_fractions(a.terms)
   require have_reduced_fractions(b.terms)

@@ -29,9 +29,6 @@ pub proof fn lowest_terms_are_unique(a: Rational, b: Rational) {
   require a.is_in_lowest_terms(), b.is_in_lowest_terms(), a.is_ratio(b.top(), b.bottom())
   claim a == b
 
-  prove b.is_ratio(a.top(), a.bottom())
-  prove a.bottom() == b.bottom()
-
   a.numerator.equals_by_value(b.numerator)
   a.denominator.equals_by_value(b.denominator)
 }

@@ -50,22 +50,13 @@ pub fn collect<K: Ordered + Copy + Owned, V: Copy + Owned>(
 proof fn keys_can_be_sorted<K: Ordered + Exact, V: Exact>(parts: [(K, V)]) {
   claim every a in parts {
     every b in parts { (a.0 < b.0) == (a.0 != b.0 and not (b.0 < a.0)) }
-  } by {
-    order_is_total(a.0, b.0, b.0)
   }
 
   claim every a in parts {
     every b in parts {
       every c in parts { not (a.0 < c.0) or a.0 < b.0 or b.0 < c.0 }
     }
-  } by {
-    order_is_total(a.0, b.0, c.0)
   }
-}
-
-proof fn order_is_total<K: Ordered + Exact>(a: K, b: K, c: K) {
-  claim (a < b) == (a != b and not (b < a))
-  claim not (a < c) or a < b or b < c
 }
 
 test "like parts are added, and zeros are left out" {

@@ -49,7 +49,10 @@ pub proof fn early_drops_are_harmless(
   }
 
   prove every product in sum { is_unbeaten(product, a) and is_unbeaten(product, b) } by {
+    // A dropped rival left behind one that's at least as fast.
     stays_unbeaten(product, a, partial)
+
+    // The same goes for the second part.
     stays_unbeaten(product, b, partial)
   }
 }

@@ -118,6 +118,7 @@ proof fn fractions_chain(a: Int, p: Int, b: Int, q: Int, c: Int, r: Int) {
     a * r <= c * p and (a * r == c * p) == (a * q == b * p and b * r == c * q)
   }
 
+  // The gap between the ends is the sum of the two gaps between neighbors.
   prove (c * p - a * r) * q == (b * p - a * q) * r + (c * q - b * r) * p
 }
 
@@ -144,6 +145,8 @@ pub proof fn equally_fast_terms_are_equal(a: Term, b: Term) {
 
   rates_are_shared(a, b)
   rates_are_shared(b, a)
+
+  // Both lists are sorted by size, so having the same rates makes them equal.
   same_members_sorted(a.rates, b.rates, (x, y) => x.0 < y.0)
 }
 
