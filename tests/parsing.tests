@@ -62,6 +62,11 @@ test "words that only resemble a logarithm are sizes" {
   expect parse("{word} x") == size(word).times(size("x"))
 }
 
+test "an exponent in superscript is refused, whether it's a digit or a letter" {
+  expect tidied(each("n²", "2ⁿ", "nᵏ", "2ⁿ + n^2")) == "2: expected the end"
+  expect tidied("n 2ⁿ") == "4: expected the end"
+}
+
 test "a space may follow the opening O" {
   expect tidied("O (n)") == "n"
   expect parse("O (n)").compare(size("n")) == :same
