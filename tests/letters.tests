@@ -1,0 +1,51 @@
+// Letters in superscript or subscript, in every alphabet.
+
+import unicode
+
+import growth { Name, ParseError, parse, size }
+
+const subscripts = "ₐₑₒₓₔₕₖₗₘₙₚₛₜᵢᵣᵤᵥⱼᵦᵧᵨᵩᵪ𞁑𞁒𞁓𞁔𞁕𞁖𞁗𞁘𞁙𞁚𞁛𞁜𞁝𞁞𞁟𞁠𞁡𞁢𞁣𞁤𞁥𞁦𞁧𞁨𞁩𞁪"
+
+fn letters() -> List<Char> {
+  var all = List<Char>()
+  for code in 0..=0x10FFFF {
+    if Char.of(u32(code)) is some(letter) and unicode.is_letter(letter) { all.push(letter) }
+  }
+
+  all
+}
+
+// Unicode's normal form turns a superscript into the letter that was raised.
+fn is_raised(letter: Char) -> Bool {
+  unicode.category(letter) is :modifier_letter
+    and not subscripts.contains("{letter}")
+    and unicode.nfkd("{letter}").chars.any(plain => {
+      unicode.category(plain) is :lowercase_letter | :uppercase_letter
+    })
+}
+
+test "a raised letter is never a size, or part of one's name" {
+  raised = letters().filter(is_raised)
+  expect raised.has('ⁿ') and raised.has('ᴺ') and raised.has('ᵝ')
+
+  for letter in raised {
+    for pattern in ["#", "2#", "n#", "n#m", "(3/2)#", "log# n", "log_# n", "2^#"] {
+      text = pattern.replace("#", "{letter}")
+      expect Name.of(text) is none
+      expect parse(text) fails ParseError { .. }
+    }
+  }
+}
+
+test "every ordinary letter is a name" {
+  for letter in letters() {
+    if unicode.category(letter) is not :modifier_letter { expect Name.of("{letter}") is not none }
+  }
+}
+
+test "a name may have a subscript, or a mark that its language spells words with" {
+  for letter in subscripts.chars { expect parse("2 n{letter}") == size("n{letter}") }
+
+  word = each("ユーザー", "ﾕｰｻﾞｰ", "人々", "ʻōlelo", "nº")
+  expect parse(word) == size(word)
+}
