@@ -7,10 +7,21 @@ pub type Name = Text where is_name(it)
 
 pub fn is_name(text: Str) -> Bool {
   first = text.chars.first() else return false
-  unicode.is_letter(first) and text.chars.all(is_word_char) and text != "sqrt" and not is_log(text)
+  is_letter(first) and text.chars.all(is_word_char) and text != "sqrt" and not is_log(text)
 }
 
-pub fn is_word_char(c: Char) -> Bool { unicode.is_letter(c) or c is '0'..='9' | '_' }
+pub fn is_word_char(c: Char) -> Bool { is_letter(c) or c is '0'..='9' | '_' }
+
+// Unicode counts the exponent of `2ⁿ` as a letter, which would make that 2 times a size.
+fn is_letter(c: Char) -> Bool { unicode.is_letter(c) and not is_superscript(c) }
+
+// Unicode marks a raised or lowered letter as a lowercase modifier, even if it's a capital.
+fn is_superscript(c: Char) -> Bool {
+  unicode.category(c) is :modifier_letter and unicode.is_lower(c) and not is_subscript(c)
+}
+
+// These are the Latin, Greek and Cyrillic ones, which are all that Unicode has.
+fn is_subscript(c: Char) -> Bool { c is 'ᵢ'..='ᵪ' | 'ₐ'..='ₜ' | 'ⱼ' | '\u{1e051}'..='\u{1e06a}' }
 
 // Accepts `log`, `lg`, `ln`, `log2` and `log_2`, which differ only by a constant factor, and
 // `log_B`, whose base is a size.
@@ -22,7 +33,7 @@ pub fn is_log(word: Str) -> Bool {
 // Returns the `B` of `log_B`. It has to be one letter, since `log_size` may be meant as a name.
 pub fn log_base_size(word: Str) -> Str? {
   base = try word.strip_prefix("log_")
-  if base.char_count() == 1 and base.chars.all(unicode.is_letter) { base } else { none }
+  if base.char_count() == 1 and base.chars.all(is_letter) { base } else { none }
 }
 
 expect is_name(each("n", "V", "n2", "left_rows", "α", "logins", "log_size"))
