@@ -56,6 +56,11 @@ test "a logarithm whose base is a size is refused at its place in the text" {
   expect tidied("m log_B(n / B)").starts_with("3: can't take the logarithm of one size over")
 }
 
+test "a logarithm's base is refused if it's a subscript, or stands apart from the underscore" {
+  expect tidied(each("log₂ n", "logₐ n")).ends_with(": expected a size or a number")
+  expect tidied(each("log_ B n", "log_ (2) n")) == "5: expected a base right after the underscore"
+}
+
 test "words that only resemble a logarithm are sizes" {
   word = each("log_size", "log_fanout", "logn", "nlogn", "log_Bn", "log_B2", "log__", "lg_B")
   expect tidied("{word} x") == "{word} x"
