@@ -4,6 +4,8 @@ import unicode
 
 import growth { Name, constant, parse }
 
+import ./letters { subscripts }
+
 // Returns the printed cost, or why the text is refused.
 fn reading(text: Str) -> Text {
   "{parse(text)}" catch error { error.message }
@@ -57,4 +59,20 @@ test "it costs at least 1, and no more than a logarithm to a fixed base" {
   (cost, fixed) = (parse("log_{base}({argument})"), parse(argument).log())
   expect constant().is_within(cost) and cost.is_within(fixed)
   expect cost.substitute(base, :about(constant())) == fixed
+}
+
+test "however a base is attached, the text costs no more than `log n`, or is refused" {
+  (word, gap) = (each("log", "lg", "ln"), each("", " ", "\t", "\n"))
+  lowered = subscripts.chars.map(letter => "{word}{gap}{letter}")
+  underscored = ["B", "β", "ₐ", "2", "1.5", "(B)", "(2)", "(3/2)", "\{B}"].flat_map(base => [
+    "log_{gap}{base}",
+    "log{gap}_{base}",
+  ])
+
+  for name in lowered + underscored {
+    for argument in [" n", "(n)", " (n)"] {
+      cost = parse("{name}{argument}") catch _ { continue }
+      if not cost.is_within(parse("log n")) { panic("{name}{argument} is read as {cost}") }
+    }
+  }
 }
