@@ -23,6 +23,7 @@ pub type Shape =
 type Base = fixed(Rational?) | size(Text)
 
 const digits = ascii_set("0123456789")
+const missing_base = "expected a base right after the underscore"
 
 // The formula may be wrapped in `O( )`.
 pub fn parse(text: Str) -> Formula {
@@ -174,9 +175,11 @@ fn read_log_base(edit input: Scanner, word: Str) -> Base {
 fn read_fixed_base(edit input: Scanner) -> Rational? {
   if input.eat("ln") { return none }
   if input.eat("lg") { return Rational(2) }
-  if not input.eat("log_(") {
-    _ = input.eat("log_") or input.eat("log")
-    return read_number(edit input)
+  input.expect_token("log")
+  if not input.eat("_") { return read_number(edit input) }
+  if not input.eat("(") {
+    // `log_ B n` would be read as `log(B) n`.
+    return read_number(edit input) else fail input.error(missing_base)
   }
 
   numerator = read_number(edit input) else fail input.error("expected a number")

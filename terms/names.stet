@@ -6,8 +6,10 @@ import unicode
 pub type Name = Text where is_name(it)
 
 pub fn is_name(text: Str) -> Bool {
-  first = text.chars.first() else return false
-  is_letter(first) and text.chars.all(is_word_char) and text != "sqrt" and not is_log(text)
+  // A subscript only marks what's before it, so `nᵢ` is a name and `logₐ` isn't.
+  (stem, _) = unicode.split_prefix_where(text, c => not is_subscript(c))
+  first = stem.chars.first() else return false
+  is_letter(first) and text.chars.all(is_word_char) and stem != "sqrt" and not is_log(stem)
 }
 
 pub fn is_word_char(c: Char) -> Bool { is_letter(c) or c is '0'..='9' | '_' }
@@ -33,7 +35,8 @@ pub fn is_log(word: Str) -> Bool {
 // Returns the `B` of `log_B`. It has to be one letter, since `log_size` may be meant as a name.
 pub fn log_base_size(word: Str) -> Str? {
   base = try word.strip_prefix("log_")
-  if base.char_count() == 1 and base.chars.all(is_letter) { base } else { none }
+  if base.char_count() != 1 { return none }
+  if base.chars.all(c => is_letter(c) and not is_subscript(c)) { base } else { none }
 }
 
 expect is_name(each("n", "V", "n2", "left_rows", "α", "logins", "log_size"))

@@ -72,7 +72,7 @@ test "however a base is attached, the text costs no more than `log n`, or is ref
   for name in lowered + underscored {
     for argument in [" n", "(n)", " (n)"] {
       cost = parse("{name}{argument}") catch _ { continue }
-      if not cost.is_within(parse("log n")) { panic("{name}{argument} is read as {cost}") }
+      expect cost.is_within(parse("log n"))
     }
   }
 }
