@@ -41,6 +41,14 @@ test "text with two likely meanings is refused" {
   expect tree("n exp(n)") == "3: there's no function named exp"
 }
 
+test "an exponent that runs into a size is refused, however its numbers are written" {
+  expect tree("(3/2)^2n") == "8: use parentheses to show where the exponent ends"
+  expect tree("2^-2n") == "5: use parentheses to show where the exponent ends"
+  expect tree("2^2(n + 1)") == "4: use parentheses to show where the exponent ends"
+}
+
+test "parentheses do show where an exponent ends" { expect tree("10^(3) n") == "(* (^ 10 3) n)" }
+
 test "malformed text is refused" {
   expect tree("n + ") == "5: expected a size or a number"
   expect tree("log_1 n") == "1: a logarithm's base has to be over 1"
