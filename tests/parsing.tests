@@ -86,6 +86,25 @@ test "an O that doesn't wrap the whole formula is a size" {
   expect tidied("O(n) + m") == "6: expected the end"
 }
 
+const constant_bases = ["2", "1.5", "(2)", "(3/2)", "(1 + 1)", "sqrt(2)", "lg(8)", "log_3(9)"]
+const constant_powers = ["2", "0.5", "-2", "lg(3)", "-(1/2)"]
+const followers = ["n", " n", "(n + 1)", " (m + n)", " log n", "α"]
+
+test "a power of constants needs parentheses or a * before the next factor" {
+  (base, power, next) = (each(constant_bases), each(constant_powers), each(followers))
+  expect tidied("{base}^{power}{next}").ends_with("use parentheses to show where the exponent ends")
+
+  for clear in ["{base}^({power}){next}", "({base}^{power}){next}", "{base}^{power} *{next}"] {
+    expect parse(clear) == parse(next)
+  }
+}
+
+test "a power that has a size in it needs neither" {
+  (power, next) = (each("k^2", "(2 k)^2", "(1/k)^-2", "lg(k)^2", "(k + 1)^2"), each(followers))
+  expect parse("{power}{next}") == parse(power).times(parse(next))
+  expect parse("2^-k {next}") == parse("2^-k").times(parse(next))
+}
+
 const bases = ["n", "m", "log n", "log m", "log log n", "2^n", "3^n", "1.1^m", "(4/3)^n"]
 
 const powers = [
