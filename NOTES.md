@@ -26,5 +26,6 @@
 - A fractional power of a sum is taken term by term, so `sqrt(m + n)` is `sqrt(m) + sqrt(n)`. So is a whole power that's too large for an Int.
 - A recurrence splits one size. The others are the same in every part, and its base case can't mention the one that's split.
 - A size's name is a letter followed by letters, digits and underscores, other than `sqrt` or a name for a logarithm, such as `ln`, `log2` or `log_B`. A superscript isn't a letter, so `2ⁿ` is refused, as `n²` is. A subscript has to follow a name, so `nᵢ` is one and `logₐ` isn't. Passing any other name is a caller's bug, and panics, so check outside text with `Name.of`.
+- A constant raised to a constant needs parentheses or a `*` before the next factor, since `(3/2)^2n` may mean `(3/2)^(2n)`. So `10^3 n` is refused, and `10^3 * n` isn't.
 - A logarithm's base has to come right after its underscore, so `log_ B n` is refused.
 - An exponential's base is a fraction of two Ints. A formula may nest 100 deep, and a number in it may have 5,000 digits.

@@ -19,6 +19,16 @@ pub type Shape =
   | power(Formula, Formula)
   | log(Rational?, Formula)
 
+fn Formula.is_constant(self) -> Bool {
+  match @shape {
+    :number(_) => true
+    :size(_) => false
+    :sum(parts) | :product(parts) => parts.all(part => part.is_constant())
+    :negated(inner) | :inverse(inner) | :log(_, inner) => inner.is_constant()
+    :power(base, power) => base.is_constant() and power.is_constant()
+  }
+}
+
 // A logarithm's base as it's written. A fixed base is none for `log` and `ln`.
 type Base = fixed(Rational?) | size(Text)
 
@@ -66,7 +76,7 @@ fn read_product(edit input: Scanner) -> Formula {
     } else if input.eat_token("/") {
       divisor = read_power(edit input)
       parts.push(Formula { at: divisor.at, shape: :inverse(divisor) })
-    } else if input.peek() is some(next) and (next == '(' or is_word_char(next)) {
+    } else if is_factor_next(input) {
       // People write `n / p log n` for both `(n / p) log n` and `n / (p log n)`.
       if parts[parts.size - 1].shape is :inverse(_) {
         fail input.error("use parentheses to show where the divisor ends")
@@ -83,6 +93,10 @@ fn read_product(edit input: Scanner) -> Formula {
   }
 }
 
+fn is_factor_next(input: Scanner) -> Bool {
+  input.peek() is some(next) and (next == '(' or is_word_char(next))
+}
+
 fn read_power(edit input: Scanner) -> Formula {
   max_depth 100  // This keeps a formula from overflowing the stack.
 
@@ -95,11 +109,11 @@ fn read_power(edit input: Scanner) -> Formula {
   base = read_operand(edit input)
   if not input.eat_token("^") { return base }
 
+  is_grouped = input.skip_to_token() == '('
   power = read_power(edit input)
 
   // `2^2n` would be read as 4 n, which is unlikely to be what's meant.
-  is_constant = base.shape is :number(_) and power.shape is :number(_)
-  if is_constant and input.peek() is some(next) and is_word_char(next) {
+  if not is_grouped and is_factor_next(input) and base.is_constant() and power.is_constant() {
     fail input.error("use parentheses to show where the exponent ends")
   }
 
