@@ -55,6 +55,12 @@ test "a bound can depend on how a size compares with another's logarithm" {
   expect rank("2^(m + n)", "4^m / m^2 + n 4^n") == :incomparable
 }
 
+// The search only finds this if `next_stage` tries again after an axis begins too early.
+test "a term can outgrow a sum while its own size is the slowest to grow" {
+  // Take k = m^4 and n = 5^k.
+  expect rank("m", "1 + m 4^k / n + m^4 / k") == :incomparable
+}
+
 test "irrational exponents are weighed exactly" {
   // The weights log_6(2) and log_6(3) add up to exactly 1.
   expect rank("m n", "m^log_2(6) + n^log_3(6)") == :grows_slower
