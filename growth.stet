@@ -100,6 +100,12 @@ pub fn exponential(base: Fraction, name: Name) -> Cost {
 
 // Assumes that one size never exceeds another. Add more with `and_at_most`.
 pub fn at_most(smaller: Name, larger: Name) -> Assumptions {
+  claim every a: Text {
+    every b: Text {
+      result.is_at_most(a, b) == (a == b or (a == smaller and b == larger))
+    }
+  }
+
   Assumptions().and_at_most(smaller, larger)
 }
 
