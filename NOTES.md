@@ -1,7 +1,9 @@
 # Notes
 
 ## Open questions
-- **Should `O (n) + m` be refused, as `O(n) + m` is?** Today its `O` is a size, since the parentheses don't wrap the whole formula. Not all such text can be refused: `O (log n)^1.5` is a printed formula, and has to read back.
+- **Should `n loglog n` and `1e6 n` be refused?** Today `loglog` and `e6` are sizes, so the first is ranked above `n log n`, with no warning. Reserving `loglog` would only cost a name. Refusing `1e6` and `1e+6` would also refuse `2e1` and `2e+3v`, where the e stands for edges.
+- **Should a comparison be able to give up?** Today it runs until it has an answer, which can take minutes in 6 or more sizes. A limit on its work would need a new result or a `Refusal`.
+- **Should `O (n) + m` be refused, as `O(n) + m` is?** Today its `O` is a size, since the parentheses don't wrap the whole formula, and `O (n) + O (m)` is read as `O m + O n`. Not all such text can be refused: `O (log n)^1.5` is a printed formula, and has to read back.
 - **Does rule 6 have to hold from below for a recurrence at n = 1?** There T is just the base case, but the solution counts the work at least once. So `T(n) = 2 T(n/2) + m` with `T(1) = 1` is solved as `m n`, which is tight for every n over 1, and only an upper bound at 1. No sum of products is tight at both.
 - **Should rule 8 hold past the parser's limits?** Calls can build a cost with 100 nested logarithms, or an exponent of over 5,000 digits. Today its printed form is refused by `parse`, rather than read back.
 

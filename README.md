@@ -55,8 +55,9 @@ An amount is `:size("m")`, `:sum("k", "m")`, `:log(Fraction(2), "m")` or `:about
 ## Limits
 - A result that isn't a sum of products fails with a `Refusal`, as `1 / (m + n)` and `log(n / m)` do. So does a product of two irrational exponents. There's no `n!`, `n^k` or `2^(n^2)`.
 - The text can't settle whether `log_fanout`, `logn` or `nlogn` is meant as a name, so each is read as one, with no warning. `log_fanout n` is a product of two sizes. For a base with a longer name, write `(log n / log fanout + 1)`, and for the others, `log n` and `n log n`.
+- The same goes for `loglog`, `Log`, `lg_B` and `polylog`, for `exp` and `Θ` before a space, and for the `e6` of `1e6`. So `n loglog n` is read as `loglog n^2`. Write `n log log n` and `1000000`.
 - `O` is also a valid name. `O (…)`, with a space, only means Big-O when it wraps the whole formula. Anywhere else it's a product, so `O (n) + m` is read as `O n + m`.
-- Comparing everyday costs takes microseconds. A sum of 400 terms in 20 sizes took a third of a second, and the hardest random sums in 8 sizes, with irrational exponents, took 3 seconds. At worst the time is exponential in the number of sizes. Products and whole powers of sums are multiplied out, so `(a + b + c)^1000` is huge. Put a time limit on formulas from strangers.
+- Comparing everyday costs takes microseconds. A sum of 400 terms in 20 sizes took a third of a second, but at worst the time is exponential in the number of sizes. Sums in 8 sizes with `log log` took 30 seconds. With bases such as `1.2738^k`, a different one in each factor, 4 sizes took half a second and 6 took two minutes. Products and whole powers of sums are multiplied out, so `(a + b + c)^1000` is huge. Put a time limit on formulas from strangers.
 
 ## How far it's checked
 Every proof is about calls that return. None rules out a panic, or a search that never ends.
@@ -65,7 +66,7 @@ Every proof is about calls that return. None rules out a panic, or a search that
 For all costs:
 - Adding a cost to itself gives an equal cost, and `a.plus(b)` equals `b.plus(a)`.
 - Adding or simplifying invents no term. It drops one just when the package's test of two terms says that another grows faster, or as fast and wins the tie-break.
-- `compare` says `:same` exactly when `is_within` holds both ways, which it does for equal costs. It says `:grows_faster` or `:grows_slower` exactly when it holds one way.
+- `compare` says `:same` exactly when `is_within` holds both ways, which it does for equal costs. It says `:grows_faster` or `:grows_slower` exactly when it holds one way. Whether `is_within` is right is only proved in the case below.
 - One size is taken not to exceed another just when they're the same size, or a chain of stated assumptions says so.
 - Terms, their rates of growth and their exponents stay in the form that `==` relies on: their parts are sorted, and none is repeated or redundant.
 
@@ -83,10 +84,11 @@ The package checks these itself, and would panic rather than give an answer that
 - Reducing a fraction leaves no remainder. From that it's proved that fractions are added, multiplied and divided exactly.
 
 ### Only tested
+- That costs which can't be ranked are never called `:same`, and that one said to be faster really is, if either has several terms, an irrational exponent or assumptions. The claims would allow a search that found every term to be within every sum.
 - That the textbook's rule and the checks above agree with real growth, and that the searches miss nothing. So it's only tested that a sum bounds a term when none of its own terms does, and that assumptions don't bound one term by another when the package says so. An independent model tries concrete ways for the sizes to grow, with fractions, `log_2(3)`, exponentials and `log log`. ranking/escape.stet gives the argument for why its search misses none.
 - That fractions are in lowest terms, that a logarithm's base has one spelling, and all arithmetic on irrational exponents.
 - That the grouping of additions doesn't matter when an exponent is irrational, or under assumptions.
 - That a printed cost reads back as the same cost, within the parser's limits.
-- That `log_` and one letter is never a size, for every letter in Unicode, and is read or refused as its written-out cost is.
+- That `log_` and one letter is never a size, for every letter in Unicode, and is read or refused as its written-out cost is. Also that `2ⁿ` and `logₐ n` are refused, for every raised or lowered letter.
 - Substitutions, sums over loops and recurrences. They're compared with textbook answers, and with values and work that are counted numerically, in three sizes and under assumptions, by code that doesn't use the package's parser.
 - Products, powers, logarithms and parsing.
