@@ -2,10 +2,7 @@
 
 ## Open questions
 - **Should `n loglog n` and `1e6 n` be refused?** Today `loglog` and `e6` are sizes, so the first is ranked above `n log n`, with no warning. Reserving `loglog` would only cost a name. Refusing `1e6` and `1e+6` would also refuse `2e1` and `2e+3v`, where the e stands for edges.
-- **Should a comparison be able to give up?** Today it runs until it has an answer, which can take minutes in 6 or more sizes. A limit on its work would need a new result or a `Refusal`.
 - **Should `O (n) + m` be refused, as `O(n) + m` is?** Today its `O` is a size, since the parentheses don't wrap the whole formula, and `O (n) + O (m)` is read as `O m + O n`. Not all such text can be refused: `O (log n)^1.5` is a printed formula, and has to read back.
-- **Does rule 6 have to hold from below for a recurrence at n = 1?** There T is just the base case, but the solution counts the work at least once. So `T(n) = 2 T(n/2) + m` with `T(1) = 1` is solved as `m n`, which is tight for every n over 1, and only an upper bound at 1. No sum of products is tight at both.
-- **Should rule 8 hold past the parser's limits?** Calls can build a cost with 100 nested logarithms, or an exponent of over 5,000 digits. Today its printed form is refused by `parse`, rather than read back.
 
 ## Rules that must always hold
 1. A term is dropped only when another provably grows at least as fast.
@@ -13,20 +10,22 @@
 3. The order of addition never affects the printed form.
 4. Costs that can't be ranked are never reported as equal.
 5. A cost is said to grow faster only if it does, however close the two are.
-6. A substitution, a loop's sum or a recurrence's solution is right to within a constant factor, from above and below, or else it's refused.
+6. A substitution, a loop's sum or a recurrence's solution is right to within a constant factor, from above and below, or else it's refused. Where a recurrence's split size is 1, its solution only has to be an upper bound.
 7. A logarithm whose base is a one-letter size is read as that logarithm or refused, and never taken for a size.
-8. Every printed cost reads back as the same cost.
+8. Every printed cost within the parser's limits reads back as the same cost. Past them it's refused, and never read as another cost.
 
 ## Other rules
 - `f` is O(`g`) if one constant times `g` bounds `f` for all sizes of 1 or more that meet the stated assumptions. Sizes vary independently, and a logarithm is never less than 1.
 - A term isn't dropped when only several others together bound it. So `m^2 + m n + n^2` keeps `m n`, though it's ranked the same as `m^2 + n^2`.
 - One cost grows slower than another if it's O(the other) and not the reverse. So given `m <= n`, `m` grows slower than `n`, though they may be equal.
+- A comparison never gives up. It runs until it has an answer, however long that takes.
 - There's no zero cost and no subtraction. A cost may shrink, as `1 / n` does.
 - An amount is rounded up to 1, so a loop up to `n / p` costs `n / p + 1` unless `p <= n` is given.
 - Terms are printed fastest first, as if all sizes were equal. A tie goes to the term that's faster in the first size by name.
 - If assumptions make two terms grow equally fast, the same tie-break says which one is kept.
 - A fractional power of a sum is taken term by term, so `sqrt(m + n)` is `sqrt(m) + sqrt(n)`. So is a whole power that's too large for an Int.
 - A recurrence splits one size. The others are the same in every part, and its base case can't mention the one that's split.
+- A recurrence's work counts at least once, as in the textbook. So `T(n) = 2 T(n/2) + m` with `T(1) = 1` is solved as `m n`, though at n = 1 it's just 1.
 - A size's name is a letter followed by letters, digits and underscores, other than `sqrt` or a name for a logarithm, such as `ln`, `log2` or `log_B`. A superscript isn't a letter, so `2ⁿ` is refused, as `n²` is. A subscript has to follow a name, so `nᵢ` is one and `logₐ` isn't. Passing any other name is a caller's bug, and panics, so check outside text with `Name.of`.
 - A constant raised to a constant needs parentheses or a `*` before the next factor, since `(3/2)^2n` may mean `(3/2)^(2n)`. So `10^3 n` is refused, and `10^3 * n` isn't.
 - A logarithm's base has to come right after its underscore, so `log_ B n` is refused.

@@ -101,7 +101,7 @@ test "solutions in several sizes are tight, wherever their assumptions hold" {
     base_case: parse(base_case),
   }
 
-  // At n = 1 there's only the base case. See the open question in NOTES.md.
+  // At n = 1 there's only the base case, and the solution only has to be an upper bound.
   splitting = points(given).filter(at => at.n > 0.0)
   (each_part, each_leaf) = (read_formula(work), read_formula(base_case))
   (branching, shrinkage) =
@@ -114,4 +114,14 @@ test "solutions in several sizes are tight, wherever their assumptions hold" {
 
     add(inner, depth * branching + each_leaf.bits(at))
   })
+}
+
+test "where the split size is 1, a solution covers the base case, and the work once" {
+  (work, base_case) = (each("m", "n^2 + m", "k n / m", "1 / (m n)"), each("1", "k^2", "1 / k"))
+  recurrence = Recurrence { ..split(each(1, 2, 3), 2, work), base_case: parse(base_case) }
+  solution = read_formula(solved(recurrence))
+  for at in points().filter(at => at.n == 0.0) {
+    expect solution.bits(at) >= read_formula(base_case).bits(at)
+    expect solution.bits(at) >= read_formula(work).bits(at)
+  }
 }
