@@ -1,4 +1,4 @@
-import growth { Fraction, ParseError, at_most, constant, exponential, log, parse, size }
+import growth { Fraction, Name, ParseError, at_most, constant, exponential, log, parse, size }
 
 fn tidied(text: Str) -> Text {
   parse(text).formula() catch error { "{error.column}: {error.message}" }
@@ -65,6 +65,23 @@ test "words that only resemble a logarithm are sizes" {
   word = each("log_size", "log_fanout", "logn", "nlogn", "log_Bn", "log_B2", "log__", "lg_B")
   expect tidied("{word} x") == "{word} x"
   expect parse("{word} x") == size(word).times(size("x"))
+}
+
+test "logarithms that are run together are refused" {
+  advice = "put spaces between the logarithms"
+  expect tidied(each("n loglog n", "n lglg n")) == "3: {advice}"
+  expect tidied("logloglog n") == "1: {advice}"
+  expect tidied("m + lnlog n") == "5: {advice}"
+  expect tidied("2^(loglog)") == "4: {advice}"
+
+  expect "{parse("n log log n")}" == "O(n log log n)"
+  expect parse("n log log n").compare(parse("n log n")) == :grows_slower
+}
+
+test "logarithms that are run together aren't a name, unless there's more to the word" {
+  expect Name.of(each("loglog", "lnln")) is none
+  expect Name.of(each("loglogn", "loglog_size", "catalog")) is not none
+  expect "{parse("catalog n")}" == "O(catalog n)"
 }
 
 test "an exponent in superscript is refused, whether it's a digit or a letter" {
