@@ -1,0 +1,57 @@
+// Notation that could pass for a size. It's refused wherever it stands, and real sizes are kept.
+
+import growth { Name, parse, size }
+
+// A size may stand at each `#`.
+const places = [
+  "#", "k #", "# k", "k*#", "k + #", "# + k", "k / #", "# / k", "(#)", "O(#)", "O (#)", "k\n#",
+  "sqrt(#)", "log(#)", "log_B(k #)", "2^#", "2^-#", "2^(k + #)", "lg^#(4)", "(log k)^1.5 #",
+]
+
+// Returns the printed cost, or where and why the text is refused.
+fn reading(text: Str) -> Text {
+  "{parse(text)}" catch error { "{error.offset}: {error.message}" }
+}
+
+fn refusal(place: Str, message: Str) -> Text { "{place.cut('#').0.size}: {message}" }
+
+// Lists every way to join `count` of the pieces.
+fn runs(pieces: [Str], count: Size) -> List<Text> {
+  var joined: List<Text> = [""]
+  for _ in 0..count {
+    joined = joined.flat_map(start => pieces.map(piece => "{start}{piece}"))
+  }
+
+  joined
+}
+
+test "logarithms need spaces between them, wherever they stand" {
+  count = each(2..=4)
+  for word in runs(["log", "lg", "ln"], count) {
+    for place in places[..] + ["2#", "log #", "log_1.5#"] {
+      for argument in ["", " n", "(n)", " (n)", "^2 n"] {
+        expect reading(place.replace("#", "{word}{argument}"))
+          == refusal(place, "put spaces between the logarithms")
+      }
+    }
+  }
+
+  for spaced in runs(["log ", "lg ", "ln "], count) {
+    expect parse("{spaced}n").formula() == "log ".repeat(count) + "n"
+  }
+}
+
+test "a word in the letters of logarithms is a name unless it's nothing but logarithms" {
+  var logarithms = Set<Text>()
+  for count in 1..=3 { logarithms.extend(runs(["log", "lg", "ln"], count)) }
+
+  for word in runs(["l", "o", "g", "n"], each(1..=7)) {
+    expect (Name.of(word) is none) == logarithms.has(word)
+  }
+}
+
+test "anything more in the word makes it a size" {
+  word = each("#n", "n#", "#2", "#_", "#_B", "#_size", "#ₐ", "Log#", "log2#", "log_#", "sqrt#")
+    .replace("#", each("loglog", "lglg", "lnlglog"))
+  expect parse("{word} n") == size(word).times(size("n"))
+}
