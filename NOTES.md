@@ -1,7 +1,7 @@
 # Notes
 
 ## Open questions
-- **Should `n loglog n` and `1e6 n` be refused?** Today `loglog` and `e6` are sizes, so the first is ranked above `n log n`, with no warning. Reserving `loglog` would only cost a name. Refusing `1e6` and `1e+6` would also refuse `2e1` and `2e+3v`, where the e stands for edges.
+- **Should `1e6 n` be refused?** Today `e6` is a size. Refusing `1e6` and `1e+6` would also refuse `2e1` and `2e+3v`, where the e stands for edges.
 - **Should `O (n) + m` be refused, as `O(n) + m` is?** Today its `O` is a size, since the parentheses don't wrap the whole formula, and `O (n) + O (m)` is read as `O m + O n`. Not all such text can be refused: `O (log n)^1.5` is a printed formula, and has to read back.
 
 ## Rules that must always hold
@@ -13,6 +13,7 @@
 6. A substitution, a loop's sum or a recurrence's solution is right to within a constant factor, from above and below, or else it's refused. Where a recurrence's split size is 1, its solution only has to be an upper bound.
 7. A logarithm whose base is a one-letter size is read as that logarithm or refused, and never taken for a size.
 8. Every printed cost within the parser's limits reads back as the same cost. Past them it's refused, and never read as another cost.
+9. A word that's nothing but two or more of `log`, `lg` and `ln`, such as `loglog`, is refused wherever it stands, and is never a size's name.
 
 ## Other rules
 - `f` is O(`g`) if one constant times `g` bounds `f` for all sizes of 1 or more that meet the stated assumptions. Sizes vary independently, and a logarithm is never less than 1.
@@ -26,7 +27,7 @@
 - A fractional power of a sum is taken term by term, so `sqrt(m + n)` is `sqrt(m) + sqrt(n)`. So is a whole power that's too large for an Int.
 - A recurrence splits one size. The others are the same in every part, and its base case can't mention the one that's split.
 - A recurrence's work counts at least once, as in the textbook. So `T(n) = 2 T(n/2) + m` with `T(1) = 1` is solved as `m n`, though at n = 1 it's just 1.
-- A size's name is a letter followed by letters, digits and underscores, other than `sqrt` or a name for a logarithm, such as `ln`, `log2` or `log_B`. A superscript isn't a letter, so `2ⁿ` is refused, as `n²` is. A subscript has to follow a name, so `nᵢ` is one and `logₐ` isn't. Passing any other name is a caller's bug, and panics, so check outside text with `Name.of`.
+- A size's name is a letter followed by letters, digits and underscores, other than `sqrt` or a name for logarithms, such as `ln`, `log2`, `log_B` or `loglog`. A superscript isn't a letter, so `2ⁿ` is refused, as `n²` is. A subscript has to follow a name, so `nᵢ` is one and `logₐ` isn't. Passing any other name is a caller's bug, and panics, so check outside text with `Name.of`.
 - A constant raised to a constant needs parentheses or a `*` before the next factor, since `(3/2)^2n` may mean `(3/2)^(2n)`. So `10^3 n` is refused, and `10^3 * n` isn't.
 - A logarithm's base has to come right after its underscore, so `log_ B n` is refused.
 - An exponential's base is a fraction of two Ints. A formula may nest 100 deep, and a number in it may have 5,000 digits.

@@ -50,12 +50,15 @@ An amount is `:size("m")`, `:sum("k", "m")`, `:log(Fraction(2), "m")` or `:about
 
 `parse` reads what the package prints, and more, such as `3n^2 + sqrt(m) lg n`, `n / (p log^2 n)` or `2^(n/2 + k)`. The `O( )` is optional, and spaces may follow its `O`. Leave a space between sizes, since `mn` is one name. `log` takes the one factor after it, or what's in parentheses. Bad text fails with a `ParseError` that gives the place.
 
+Some notation is refused, since it would otherwise be taken for a size:
+- Logarithms that are run together, as in `n loglog n` or `lglg n`. Write `n log log n`.
+
 `log_` and one letter, of any alphabet, is a logarithm whose base is that size, as in `log_B n`, `log_B(m n)` or `log_B^2 n`. `log_B n` means `log n / log B + 1`, and prints as `O(1 + log n / log B)`. It's refused in an exponent, and wherever that sum would be refused, as in `n / log_B n` and `log log_B n`. The `e` of `log_e n` is a size too, so write `ln n` for the natural logarithm.
 
 ## Limits
 - A result that isn't a sum of products fails with a `Refusal`, as `1 / (m + n)` and `log(n / m)` do. So does a product of two irrational exponents. There's no `n!`, `n^k` or `2^(n^2)`.
 - The text can't settle whether `log_fanout`, `logn` or `nlogn` is meant as a name, so each is read as one, with no warning. `log_fanout n` is a product of two sizes. For a base with a longer name, write `(log n / log fanout + 1)`, and for the others, `log n` and `n log n`.
-- The same goes for `loglog`, `Log`, `lg_B` and `polylog`, for `exp` and `Θ` before a space, and for the `e6` of `1e6`. So `n loglog n` is read as `loglog n^2`. Write `n log log n` and `1000000`.
+- The same goes for `loglogn`, `loglog2`, `loglog_B`, `Log`, `lg_B` and `polylog`, for `exp` and `Θ` before a space, and for the `e6` of `1e6`. Write `1000000`.
 - `O` is also a valid name. `O (…)`, with a space, only means Big-O when it wraps the whole formula. Anywhere else it's a product, so `O (n) + m` is read as `O n + m`.
 - Comparing everyday costs takes microseconds. A sum of 400 terms in 20 sizes took a third of a second, but at worst the time is exponential in the number of sizes. Sums in 8 sizes with `log log` took 30 seconds. With bases such as `1.2738^k`, a different one in each factor, 4 sizes took half a second and 6 took two minutes. Products and whole powers of sums are multiplied out, so `(a + b + c)^1000` is huge. Put a time limit on formulas from strangers.
 

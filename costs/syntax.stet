@@ -4,7 +4,7 @@ import big { Integer }
 import scan { Scanner }
 
 import ../numbers/rational { Rational }
-import ../terms/names { is_log, is_name, is_word_char, log_base_size }
+import ../terms/names { is_log, is_name, is_run_of_logs, is_word_char, log_base_size }
 
 // `at` is where the formula starts in the text, for errors.
 pub data Formula { at: Size, shape: Shape }
@@ -135,6 +135,7 @@ fn read_operand(edit input: Scanner) -> Formula {
     return Formula { at, shape: :power(read_argument(edit input), half) }
   }
 
+  if is_run_of_logs(word) { fail input.error_at(at, "put spaces between the logarithms") }
   if not is_name(word) { fail input.error_at(at, "expected a size or a number") }
 
   // Reading `exp(n)` as a product of two sizes would give a wrong answer silently.

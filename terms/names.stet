@@ -9,7 +9,8 @@ pub fn is_name(text: Str) -> Bool {
   // A subscript only marks what's before it, so `nᵢ` is a name and `logₐ` isn't.
   (stem, _) = unicode.split_prefix_where(text, c => not is_subscript(c))
   first = stem.chars.first() else return false
-  is_letter(first) and text.chars.all(is_word_char) and stem != "sqrt" and not is_log(stem)
+  is_function = stem == "sqrt" or is_log(stem) or is_run_of_logs(text)
+  is_letter(first) and text.chars.all(is_word_char) and not is_function
 }
 
 pub fn is_word_char(c: Char) -> Bool { is_letter(c) or c is '0'..='9' | '_' }
@@ -30,6 +31,20 @@ fn is_subscript(c: Char) -> Bool { c is 'ᵢ'..='ᵪ' | 'ₐ'..='ₜ' | 'ⱼ' | 
 pub fn is_log(word: Str) -> Bool {
   base = word.strip_prefix("log") else return word == "lg" or word == "ln"
   base.trim_prefix("_").bytes.all(byte => byte.is_digit()) or log_base_size(word) is not none
+}
+
+// Accepts two or more of `log`, `lg` and `ln` with nothing else, such as `loglog`.
+pub fn is_run_of_logs(word: Str) -> Bool {
+  var rest = word, count = 0
+  while not rest.is_empty() {
+    rest = rest.strip_prefix("log")
+      else rest.strip_prefix("lg")
+      else rest.strip_prefix("ln")
+      else return false
+    count += 1
+  }
+
+  count >= 2
 }
 
 // Returns the `B` of `log_B`. It has to be one letter, since `log_size` may be meant as a name.
