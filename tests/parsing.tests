@@ -84,6 +84,19 @@ test "logarithms that are run together aren't a name, unless there's more to the
   expect "{parse("catalog n")}" == "O(catalog n)"
 }
 
+test "a number in scientific notation is refused" {
+  advice = "write the number out, or leave a space after it"
+  expect tidied(each("1e6 n", "1e+06 n", "1.5E6 n", "2.5e-3 n", "2e1", "2e+3v")) == "1: {advice}"
+  expect tidied("n^2e6") == "3: {advice}"
+  expect "{parse("1000000 n")}" == "O(n)"
+}
+
+test "an e is a size, or part of one, unless it joins a number to more digits" {
+  expect "{parse(each("2e + 3v", "2e+v"))}" == "O(e + v)"
+  expect "{parse("2 e6")}" == "O(e6)"
+  expect "{parse("n2e6")}" == "O(n2e6)"
+}
+
 test "an exponent in superscript is refused, whether it's a digit or a letter" {
   expect tidied(each("n²", "2ⁿ", "nᵏ", "2ⁿ + n^2")) == "2: expected the end"
   expect tidied("n 2ⁿ") == "4: expected the end"
