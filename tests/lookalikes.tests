@@ -55,3 +55,41 @@ test "anything more in the word makes it a size" {
     .replace("#", each("loglog", "lglg", "lnlglog"))
   expect parse("{word} n") == size(word).times(size("n"))
 }
+
+const numbers = ["1", "25", "007", "1.5", "2.", "0.25"]
+
+test "a number is refused if it has an exponent, wherever it stands" {
+  (number, letter) = (each(numbers), each("e", "E"))
+  for place in places[..] + ["n^#", "log^# n", "n^lg(#)", "log_(#) n", "log_(9/#) n"] {
+    for exponent in ["6", "0", "+06", "-3", "12n", "+3v", "6.5", "6 n", "6(n)"] {
+      expect reading(place.replace("#", "{number}{letter}{exponent}"))
+        == refusal(place, "write the number out, or leave a space after it")
+    }
+  }
+}
+
+test "a logarithm's base is such a number, unless the whole of it is a name" {
+  (log, exponent) = (each("log", "log_"), each("e6", "E+6", "e-6"))
+  expect reading("{log}1.5{exponent} n")
+    == "{log.size}: write the number out, or leave a space after it"
+  expect parse("{log}2e6 n") == size("{log}2e6").times(size("n"))
+}
+
+test "any float that a program prints is a constant, or is refused" (value: F64) {
+  if not value.is_finite() { return }
+  cost = parse("{value.abs()} n") catch _ { return }
+  expect cost == size("n")
+}
+
+test "after a number, anything but an exponent is read as it is after a *" {
+  number = each(numbers)
+  for rest in ["e", "E", "ex6", "e_6", "e+v", "e +6", "e+ 6", "e 6", "e^6", "e+(6)", "f6", " e6"] {
+    expect parse("{number}{rest}") == parse("{number} * {rest}")
+  }
+}
+
+test "digits in a name aren't a number" {
+  name = each("n2e", "e1e", "x_10E", "α1e")
+  expect parse("{name}6") == size("{name}6")
+  expect parse("{name}+6") == size(name)
+}
