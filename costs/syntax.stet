@@ -220,7 +220,17 @@ fn read_number(edit input: Scanner) -> Rational? {
   if whole.is_empty() { return none }
 
   places = if input.eat(".") { input.eat_while(digits) } else { "" }
+
+  // `1e6` would be read as a size named e6, and `1e+6` as `e + 6`.
+  if is_power_of_ten_next(input) {
+    fail input.error_at(at, "write the number out, or leave a space after it")
+  }
+
   numerator = Integer.parse_decimal(whole + places)
     else fail input.error_at(at, "a number can't have over {big.max_decimal_digits} digits")
   Rational.from_decimal(numerator, places.size)
+}
+
+fn is_power_of_ten_next(input: Scanner) -> Bool {
+  input.rest.bytes is ['e' | 'E', '0'..='9', ..] | ['e' | 'E', '+' | '-', '0'..='9', ..]
 }
