@@ -116,6 +116,23 @@ test "an O that doesn't wrap the whole formula is a size" {
   expect tidied("O(n) + m") == "6: expected the end"
 }
 
+test "an O before parentheses that hold only part of the formula is refused" {
+  advice = "O( ) has to wrap the whole formula, and a size named O needs a * here"
+  expect tidied(each("O (n) + O (m)", "O (n) + m")) == "1: {advice}"
+  expect tidied(each("n O (log n)", "2^O (n)")) == "3: {advice}"
+}
+
+test "an O before parentheses is a size if there's a * before them, or a ^ after" {
+  expect "{parse("O (n + m)")}" == "O(m + n)"
+  expect "{parse("O * (m + n)")}" == "O(O m + O n)"
+  expect "{parse("O (n)^2")}" == "O(O n^2)"
+
+  factor = each("(log n)^1.5", "(4/3)^n")
+  cost = parse("O * {factor}")
+  expect "{cost}" == "O(O {factor})"
+  expect parse(each("{cost}", cost.formula())) == cost
+}
+
 const constant_bases = ["2", "1.5", "(2)", "(3/2)", "(1 + 1)", "sqrt(2)", "lg(8)", "log_3(9)"]
 const constant_powers = ["2", "0.5", "-2", "lg(3)", "-(1/2)"]
 const followers = ["n", " n", "(n + 1)", " (m + n)", " log n", "α"]
