@@ -93,3 +93,55 @@ test "digits in a name aren't a number" {
   expect parse("{name}6") == size("{name}6")
   expect parse("{name}+6") == size(name)
 }
+
+const gaps = [" ", "   ", "\t", "\n"]
+
+// Some have a `^` after an inner parenthesis, which doesn't count.
+const groups = ["(n)", "(m + n)", "( log n )", "(4/3)", "((n))", "((n)^2)", "(log(m)^2 + (n)^2)"]
+
+test "Big-O of a part of the formula is refused, wherever it stands" {
+  (gap, group) = (each(gaps), each(groups))
+  for place in places[..] + ["2#", "log #", "log_1.5#", "(#)^2", "O (#)^2", "lg^#"] {
+    for after in ["", " k", " k^2", "(k)^2", " + (k)^2", " + O (k)"] {
+      if place == "#" and after == "" { continue }  // That's all of the formula.
+      expect reading(place.replace("#", "O{gap}{group}{after}"))
+        == refusal(place, "O( ) has to wrap the whole formula, and a size named O needs a * here")
+    }
+  }
+
+  expect parse("O{gap}{group}") == parse(group)
+}
+
+test "before a power of what's in parentheses, O is read as any other size is" {
+  (gap, group) = (each(gaps), each(groups))
+  for place in places {
+    for power in ["^2", "{gap}^{gap}(1/3)", "^k"] {
+      expect reading(place.replace("#", "O{gap}{group}{power}"))
+        == reading(place.replace("#", "P{gap}{group}{power}")).replace("P", "O")
+    }
+  }
+}
+
+test "no other word before parentheses is taken for Big-O" {
+  word = each("o", "Θ", "OO", "nO", "O2", "O_", "Oᵢ")
+  expect parse("{word} (n) + m") == size(word).times(size("n")).plus(size("m"))
+  expect parse("log_O (n) + m") == parse("log_O(n) + m")
+}
+
+fn factors_of(name: Str) -> List<Text> {
+  powers = ["#", "log #", "log log #", "2^#", "(4/3)^#"].flat_map(base => {
+    ["1", "2", "-1", "0.5", "(4/3)"].map(power => "({base})^{power}")
+  })
+
+  (powers + ["#^lg(3)", "(2^#)^log_3(5)"]).map(factor => factor.replace("#", name))
+}
+
+test "nothing that's printed looks like the notation that's refused" {
+  (first, second) = each(("O", "n"), ("O", "O"), ("O", "e6"), ("E", "e"))
+  for left in factors_of(first) {
+    for right in factors_of(second) {
+      cost = parse("{left} * {right} + k")
+      expect parse("{cost}") == cost and parse(cost.formula()) == cost
+    }
+  }
+}
