@@ -1,7 +1,7 @@
 # Notes
 
 ## Open questions
-- **Should `O (n) + m` be refused, as `O(n) + m` is?** Today its `O` is a size, since the parentheses don't wrap the whole formula, and `O (n) + O (m)` is read as `O m + O n`. Not all such text can be refused: `O (log n)^1.5` is a printed formula, and has to read back.
+None.
 
 ## Rules that must always hold
 1. A term is dropped only when another provably grows at least as fast.
@@ -14,6 +14,7 @@
 8. Every printed cost within the parser's limits reads back as the same cost. Past them it's refused, and never read as another cost.
 9. A word that's nothing but two or more of `log`, `lg` and `ln`, such as `loglog`, is refused wherever it stands, and is never a size's name.
 10. A number is refused wherever it's followed at once by `e` or `E` and then a digit, or a sign and a digit. Digits in a name aren't a number.
+11. The word `O` before spaces and an opening parenthesis is refused, unless those parentheses wrap the whole formula or a `^` follows them. With the `^`, which may come after spaces, `O` is a size.
 
 ## Other rules
 - `f` is O(`g`) if one constant times `g` bounds `f` for all sizes of 1 or more that meet the stated assumptions. Sizes vary independently, and a logarithm is never less than 1.

@@ -53,6 +53,7 @@ An amount is `:size("m")`, `:sum("k", "m")`, `:log(Fraction(2), "m")` or `:about
 Some notation is refused, since it would otherwise be taken for a size:
 - Logarithms that are run together, as in `n loglog n` or `lglg n`. Write `n log log n`.
 - A number in scientific notation, as in `1e6 n` or `2.5E-3 n`. Write `1000000 n`. That also refuses `2e1` and `2e+3v`, so leave a space if the `e` is a size, as in `2 e1` or `2e + 3v`.
+- `O (…)` around only part of the formula, as in `O (n) + O (m)` or `2^O (n)`. Write `n + m`, or `O * (n)` if `O` is a size.
 
 `log_` and one letter, of any alphabet, is a logarithm whose base is that size, as in `log_B n`, `log_B(m n)` or `log_B^2 n`. `log_B n` means `log n / log B + 1`, and prints as `O(1 + log n / log B)`. It's refused in an exponent, and wherever that sum would be refused, as in `n / log_B n` and `log log_B n`. The `e` of `log_e n` is a size too, so write `ln n` for the natural logarithm.
 
@@ -61,7 +62,7 @@ Some notation is refused, since it would otherwise be taken for a size:
 - The text can't settle whether `log_fanout`, `logn` or `nlogn` is meant as a name, so each is read as one, with no warning. `log_fanout n` is a product of two sizes. For a base with a longer name, write `(log n / log fanout + 1)`, and for the others, `log n` and `n log n`.
 - The same goes for `loglogn`, `loglog2`, `loglog_B`, `Log`, `lg_B` and `polylog`, and for `exp` and `Θ` before a space.
 - Scientific notation with a space in it is read as having a size, so `1 e6` is O(`e6`) and `1e +6` is O(`e`). Digits in a name aren't a number, so `n2e6` and `log_2e6` are sizes too.
-- `O` is also a valid name. `O (…)`, with a space, only means Big-O when it wraps the whole formula. Anywhere else it's a product, so `O (n) + m` is read as `O n + m`.
+- `O` is also a valid name. `O (…)`, with a space, only means Big-O when it wraps the whole formula. If a `^` follows the parentheses, it's a product, with no warning, since costs such as `O (log n)^1.5` are printed that way. So `O (n)^2` is the size `O` times `n^2`, and `O n` is a product too.
 - Comparing everyday costs takes microseconds. A sum of 400 terms in 20 sizes took a third of a second, but at worst the time is exponential in the number of sizes. Sums in 8 sizes with `log log` took 30 seconds. With bases such as `1.2738^k`, a different one in each factor, 4 sizes took half a second and 6 took two minutes. Products and whole powers of sums are multiplied out, so `(a + b + c)^1000` is huge. Put a time limit on formulas from strangers.
 
 ## How far it's checked

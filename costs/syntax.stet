@@ -34,6 +34,7 @@ type Base = fixed(Rational?) | size(Text)
 
 const digits = ascii_set("0123456789")
 const missing_base = "expected a base right after the underscore"
+const misplaced_o = "O( ) has to wrap the whole formula, and a size named O needs a * here"
 
 // The formula may be wrapped in `O( )`.
 pub fn parse(text: Str) -> Formula {
@@ -51,7 +52,7 @@ fn read_wrapped(edit input: Scanner) -> Formula? {
   if not (ahead.eat_token("O") and ahead.eat_token("(")) { return none }
   inner = read_group(edit ahead)
 
-  // If more follows, this O is a size, as it is in the printed formula `O (log n)^1.5`.
+  // If more follows, this O may be a size, as it is in the printed formula `O (log n)^1.5`.
   if ahead.skip_to_token() is not none { return none }
   input = ahead
   inner
@@ -140,7 +141,23 @@ fn read_operand(edit input: Scanner) -> Formula {
 
   // Reading `exp(n)` as a product of two sizes would give a wrong answer silently.
   if input.peek() == '(' { fail input.error_at(at, "there's no function named {word}") }
+
+  // `O (n) + m` would be read as `O n + m`. A power has to be read, since `O (4/3)^n` is printed.
+  if word == "O" and is_group_without_power_next(input) { fail input.error_at(at, misplaced_o) }
   Formula { at, shape: :size(word) }
+}
+
+// This only counts parentheses. Reading the group would double the work at each level of nesting.
+fn is_group_without_power_next(input: Scanner) -> Bool {
+  var ahead = copy input, depth = 1
+  if not ahead.eat_token("(") { return false }
+  while ahead.next() is some(next) {
+    if next == '(' { depth += 1 }
+    if next == ')' { depth -= 1 }
+    if depth == 0 { return not ahead.eat_token("^") }
+  }
+
+  false
 }
 
 // Reads what follows an opening parenthesis.

@@ -107,19 +107,21 @@ test "a space may follow the opening O" {
   expect parse("O (n)").compare(size("n")) == :same
 }
 
-test "an O that doesn't wrap the whole formula is a size" {
-  expect tidied(each("O n", "O(O n)", "O(O (n))", "O * (n)")) == "O n"
+const misplaced_o = "O( ) has to wrap the whole formula, and a size named O needs a * here"
+
+test "an O that doesn't wrap the whole formula is a size, or is refused" {
+  expect tidied(each("O n", "O(O n)", "O * (n)")) == "O n"
   expect tidied("O (log n)^1.5") == "O (log n)^1.5"
-  expect tidied("O (m + n) k") == "O k m + O k n"
-  expect tidied("O (n) + m") == "O n + m"
+  expect tidied("O(O (n))") == "3: {misplaced_o}"
+  expect tidied("O (m + n) k") == "1: {misplaced_o}"
   expect tidied("Out (n)") == "Out n"
   expect tidied("O(n) + m") == "6: expected the end"
 }
 
 test "an O before parentheses that hold only part of the formula is refused" {
-  advice = "O( ) has to wrap the whole formula, and a size named O needs a * here"
-  expect tidied(each("O (n) + O (m)", "O (n) + m")) == "1: {advice}"
-  expect tidied(each("n O (log n)", "2^O (n)")) == "3: {advice}"
+  expect tidied(each("O (n) + O (m)", "O (n) + m")) == "1: {misplaced_o}"
+  expect tidied(each("n O (log n)", "2^O (n)")) == "3: {misplaced_o}"
+  expect tidied("n O (m") == "7: expected `)`"
 }
 
 test "an O before parentheses is a size if there's a * before them, or a ^ after" {
@@ -131,6 +133,11 @@ test "an O before parentheses is a size if there's a * before them, or a ^ after
   cost = parse("O * {factor}")
   expect "{cost}" == "O(O {factor})"
   expect parse(each("{cost}", cost.formula())) == cost
+}
+
+test "powers after an O nest as deep as others" {
+  expect tidied("O (".repeat(99) + "n" + ")^1".repeat(99)) == "O^99 n"
+  expect tidied("O (".repeat(100_000)) == "1: a formula can't be nested over 100 deep"
 }
 
 const constant_bases = ["2", "1.5", "(2)", "(3/2)", "(1 + 1)", "sqrt(2)", "lg(8)", "log_3(9)"]
