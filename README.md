@@ -63,7 +63,9 @@ Some notation is refused, since it would otherwise be taken for a size:
 - The same goes for `loglogn`, `loglog2`, `loglog_B`, `Log`, `lg_B` and `polylog`, and for `exp` and `Θ` before a space.
 - Scientific notation with a space in it is read as having a size, so `1 e6` is O(`e6`) and `1e +6` is O(`e`). Digits in a name aren't a number, so `n2e6` and `log_2e6` are sizes too.
 - `O` is also a valid name. `O (…)`, with a space, only means Big-O when it wraps the whole formula. If a `^` follows the parentheses, it's a product, with no warning, since costs such as `O (log n)^1.5` are printed that way. So `O (n)^2` is the size `O` times `n^2`, and `O n` is a product too.
-- Comparing everyday costs takes microseconds. A sum of 400 terms in 20 sizes took a third of a second, but at worst the time is exponential in the number of sizes. Sums in 8 sizes with `log log` took 30 seconds. With bases such as `1.2738^k`, a different one in each factor, 4 sizes took half a second and 6 took two minutes. Products and whole powers of sums are multiplied out, so `(a + b + c)^1000` is huge. Put a time limit on formulas from strangers.
+- A formula may nest 100 deep, and a number in it may have 5,000 digits. Calls can build a cost that's past those limits, and `parse` refuses its printed form.
+- A recurrence's work counts at least once, so where the split size is 1, its solution is only an upper bound.
+- A comparison never gives up. Comparing everyday costs takes microseconds. A sum of 400 terms in 20 sizes took a third of a second, but at worst the time is exponential in the number of sizes. Sums in 8 sizes with `log log` took 30 seconds. With bases such as `1.2738^k`, a different one in each factor, 4 sizes took half a second and 6 took two minutes. Products and whole powers of sums are multiplied out, so `(a + b + c)^1000` is huge. Put a time limit on formulas from strangers.
 
 ## How far it's checked
 Every proof is about calls that return. None rules out a panic, or a search that never ends.
@@ -94,7 +96,8 @@ The package checks these itself, and would panic rather than give an answer that
 - That the textbook's rule and the checks above agree with real growth, and that the searches miss nothing. So it's only tested that a sum bounds a term when none of its own terms does, and that assumptions don't bound one term by another when the package says so. An independent model tries concrete ways for the sizes to grow, with fractions, `log_2(3)`, exponentials and `log log`. ranking/escape.stet gives the argument for why its search misses none.
 - That fractions are in lowest terms, that a logarithm's base has one spelling, and all arithmetic on irrational exponents.
 - That the grouping of additions doesn't matter when an exponent is irrational, or under assumptions.
-- That a printed cost reads back as the same cost, within the parser's limits.
+- That a printed cost reads back as the same cost within the parser's limits, and is refused past them.
+- That `loglog`, `1e6`, `O (n) + m` and their like are refused wherever they stand, and that other words and numbers are still read.
 - That `log_` and one letter is never a size, for every letter in Unicode, and is read or refused as its written-out cost is. Also that `2ⁿ` and `logₐ n` are refused, for every raised or lowered letter.
 - Substitutions, sums over loops and recurrences. They're compared with textbook answers, and with values and work that are counted numerically, in three sizes and under assumptions, by code that doesn't use the package's parser.
 - Products, powers, logarithms and parsing.
