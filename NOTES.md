@@ -1,7 +1,7 @@
 # Notes
 
 ## Open questions
-None.
+- May `about(m / n)` go into an exponential when `m` never exceeds `n`? It's O(1) then, but it has always been refused, and the ticket on bounds keeps every answer where no bound is stated. By rule 13 it then has to stay refused when bounds are added. So it's accepted given only that `m` is within `n`, and refused given the stronger "never exceeds". Accepting both would be simpler, and would only turn refusals into answers.
 
 ## Rules that must always hold
 1. A term is dropped only when another provably grows at least as fast.
@@ -15,16 +15,25 @@ None.
 9. A word that's nothing but two or more of `log`, `lg` and `ln`, such as `loglog`, is refused wherever it stands, and is never a size's name.
 10. A number is refused wherever it's followed at once by `e` or `E` and then a digit, or a sign and a digit. Digits in a name aren't a number.
 11. The word `O` before spaces and an opening parenthesis is refused, unless those parentheses wrap the whole formula or a `^` follows them. With the `^`, which may come after spaces, `O` is a size.
+12. One cost is said to be within another only if it is for all sizes that meet the assumptions, whatever the constants in the bounds are. The rules above hold under bounds too.
+13. Stating assumptions in another order, repeating one, or adding a bound that already follows never changes an answer or a printed form.
+14. If one cost is within another under some assumptions, it still is when more are added.
 
 ## Other rules
 - `f` is O(`g`) if one constant times `g` bounds `f` for all sizes of 1 or more that meet the stated assumptions. Sizes vary independently, and a logarithm is never less than 1.
+- An assumption is either that one size never exceeds another, which is exact, or a *bound*: that one cost is within another, up to a constant factor that nobody knows. So "`m` is within `n`" doesn't put `2^m` within `2^n`.
+- If `f` is O(`g`) under the assumptions, the package says so, even if that follows through sizes that neither cost mentions.
+- No set of bounds is refused. They may force a size to stay below a constant, as "`n^2` is within `n`" does.
+- Bounds that no chain of assumptions connects with the costs in hand mustn't make a call much slower.
+- Assumptions are about the sizes in a result. They needn't hold for a loop's early steps or a recurrence's parts.
 - A term isn't dropped when only several others together bound it. So `m^2 + m n + n^2` keeps `m n`, though it's ranked the same as `m^2 + n^2`.
 - One cost grows slower than another if it's O(the other) and not the reverse. So given `m <= n`, `m` grows slower than `n`, though they may be equal.
 - A comparison never gives up. It runs until it has an answer, however long that takes.
 - There's no zero cost and no subtraction. A cost may shrink, as `1 / n` does.
-- An amount is rounded up to 1, so a loop up to `n / p` costs `n / p + 1` unless `p <= n` is given.
+- An amount is rounded up to 1, so a loop up to `n / p` costs `n / p + 1` unless it follows from the assumptions that `p` is within `n`.
 - Terms are printed fastest first, as if all sizes were equal. A tie goes to the term that's faster in the first size by name.
-- If assumptions make two terms grow equally fast, the same tie-break says which one is kept.
+- If assumptions make two terms grow equally fast, the same tie-break says which one is kept. No term is rewritten, so given that `d` is within `1`, `d n` stays `d n`.
+- `about(cost)` may go into an exponential if the cost is O(1), or if bounds make it so and "never exceeds" alone doesn't.
 - A fractional power of a sum is taken term by term, so `sqrt(m + n)` is `sqrt(m) + sqrt(n)`. So is a whole power that's too large for an Int.
 - A recurrence splits one size. The others are the same in every part, and its base case can't mention the one that's split.
 - A recurrence's work counts at least once, as in the textbook. So `T(n) = 2 T(n/2) + m` with `T(1) = 1` is solved as `m n`, though at n = 1 it's just 1.
