@@ -19,7 +19,7 @@
 // So the search finds a path by linear programming, and wherever that breaks the second rule, tries
 // both ways of keeping it. At worst, that takes time exponential in the number of sizes.
 
-import ../numbers/exponent { Exponent }
+import ../numbers/exponent
 import ../numbers/log_polynomial { LogPolynomial }
 import ../terms/term { Term }
 import ./assumptions { Assumptions }
@@ -48,7 +48,7 @@ pub fn is_bounded(challenger: Term, rivals: Set<Term>, given: Assumptions) -> Bo
 // behind.
 fn is_escape(path: [Vector], challenger: Term, rivals: Set<Term>, given: Assumptions) -> Bool {
   ratios = rivals.map(rival => challenger.over(rival))
-  axes = Axes(challenger, ratios)
+  axes = Axes(challenger, ratios, given)
   case = axes.first_case(ratios, given)
   case.limits.all(limit => limit.is_met(path))
     and case.outgrows.all(((a, b)) => outgrows(path, a, b))
@@ -59,7 +59,7 @@ fn find_escape(challenger: Term, rivals: Set<Term>, given: Assumptions) -> List<
   claim if result is some(path) { is_escape(path, challenger, rivals, given) }
 
   ratios = rivals.map(rival => challenger.over(rival))
-  axes = Axes(challenger, ratios)
+  axes = Axes(challenger, ratios, given)
 
   var pending = List.filled(1, axes.first_case(ratios, given))
   while pending.pop() is some(case) {
@@ -82,30 +82,49 @@ fn find_escape(challenger: Term, rivals: Set<Term>, given: Assumptions) -> List<
   none
 }
 
-// Each size has `depth` axes in a row, one for each level of its rate from `first_level` on.
-type Axes { sizes: List<Text>, first_level: Size, depth: Size }
+// A size's axes are in a row, one for each level from the first that matters to the last. The
+// search only has to order those that have a logarithm, so a size with one level costs it little.
+type Axes { all: List<Axis> }
+
+type Axis { size: Text, level: Size }
 
 // The challenger's sizes come first, since their order is the likeliest to settle the search.
-fn Axes.new(challenger: Term, ratios: [Term]) -> Axes {
-  var sizes = Set<Text>(), levels = List<Size>()
+fn Axes.new(challenger: Term, ratios: [Term], given: Assumptions) -> Axes {
+  var spans = Map<Text, Span>()
   for ratio in ratios {
     for (size, growth) in ratio.rates {
-      sizes.add(size)
       for level, power in growth.exponents {
-        if not power.is_zero() { levels.push_unique(level) }
+        if not power.is_zero() { spans.get_or_insert(size, Span(level)).cover(level) }
       }
     }
   }
 
-  first_level = levels.min() else 0
-  Axes {
-    sizes: sizes.keys().sorted_by(size => not challenger.has(size)),
-    first_level,
-    depth: (levels.max() else 0) - first_level + 1,
+  // If m <= n, it's enough that m's first axis is at most n's plus a constant. Lowering m to n then
+  // changes no term by more than a constant factor.
+  for (smaller, first) in spans.map((size, span) => (size, span.first)) {
+    for larger, edit span in spans {
+      if given.is_at_most(smaller, larger) { span.cover(first) }
+    }
   }
+
+  var all = List<Axis>()
+  for size in spans.keys().sorted_by(size => not challenger.has(size)) {
+    for level in spans[size].first..=spans[size].last { all.push(Axis { size, level }) }
+  }
+
+  Axes { all }
 }
 
-fn Axes.count(self) -> Size { @sizes.size * @depth }
+type Span { first: Size, last: Size }
+
+fn Span.new(level: Size) -> Span { Span { first: level, last: level } }
+
+fn Span.cover(edit self, level: Size) {
+  @first = min(@first, level)
+  @last = max(@last, level)
+}
+
+fn Axes.count(self) -> Size { @all.size }
 
 fn Axes.unit(self, axis: Int) -> Vector {
   List.filled_by(@count(), other => LogPolynomial(if other == axis { 1 } else { 0 }))
@@ -119,13 +138,7 @@ fn Axes.difference(self, larger: Int, smaller: Int) -> Vector {
 
 // Returns a positive multiple of a term's logarithm.
 fn Axes.log_form(self, ratio: Term) -> Vector {
-  var powers = List<Exponent>()
-  for size in @sizes {
-    growth = ratio.rate_of(size)
-    for step in 0..@depth { powers.push(growth.at(@first_level + step)) }
-  }
-
-  exponent.clear_denominators(powers)
+  exponent.clear_denominators(@all.map(axis => ratio.rate_of(axis.size).at(axis.level)))
 }
 
 // Says that every ratio and every axis goes to infinity, that an axis outgrows its logarithm, and
@@ -140,13 +153,10 @@ fn Axes.first_case(self, ratios: [Term], given: Assumptions) -> Case {
     if @has_log(axis) { case.outgrows.push((axis, axis + 1)) }
   }
 
-  for a, smaller in @sizes {
-    for b, larger in @sizes {
-      if a == b or not given.is_at_most(smaller, larger) { continue }
-
-      for step in 0..@depth {
-        form = @difference(b * @depth + step, a * @depth + step)
-        case.limits.push(Limit { form, must_diverge: false })
+  for a, smaller in @all {
+    for b, larger in @all {
+      if a != b and smaller.level == larger.level and given.is_at_most(smaller.size, larger.size) {
+        case.limits.push(Limit { form: @difference(b, a), must_diverge: false })
       }
     }
   }
@@ -155,13 +165,17 @@ fn Axes.first_case(self, ratios: [Term], given: Assumptions) -> Case {
 }
 
 // Returns whether the next axis is this one's logarithm.
-fn Axes.has_log(self, axis: Int) -> Bool { (axis + 1) % @depth != 0 }
+fn Axes.has_log(self, axis: Int) -> Bool {
+  @all.get(axis + 1) is some(next) and next.size == @all[axis].size
+}
 
 // Finds two axes whose order on the path disagrees with the difference of their logarithms.
 fn Axes.find_mismatch(self, path: [Vector]) -> (Int, Int)? {
   for later in 0..@count() {
+    if not @has_log(later) { continue }
+
     for earlier in 0..later {
-      if not @has_log(later) or not @has_log(earlier) { continue }
+      if not @has_log(earlier) { continue }
 
       for (a, b) in [(earlier, later), (later, earlier)] {
         if outgrows(path, a, b) != pulls_ahead(path, a + 1, b + 1) { return (a, b) }

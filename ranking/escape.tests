@@ -1,3 +1,4 @@
+import ../numbers/exponent { Exponent }
 import ../terms/rate { Rate }
 
 // Returns `size^power (log size)^logs`.
@@ -22,11 +23,23 @@ test "a path is only an escape if it beats every rival, and keeps to the assumpt
 
 // The axes are log m, log log m, log n and log log n.
 test "a path is only an escape if real sizes can follow it" {
-  challenger = factor("m", 1, 1).times(factor("n", 1))
+  challenger = factor("m", 1, 1).times(factor("n", 1, 1))
   rivals = Set.of([factor("m", 2), factor("n", 2)])
   expect is_escape(path_of([[1, 0, 1, 0], [0, 1, 0, 1]]), challenger, rivals, Assumptions())
 
   // Equal sizes can't have logarithms that drift apart, and no logarithm keeps up with its size.
   expect not is_escape(path_of([[1, 0, 1, 0], [0, 2, 0, 1]]), challenger, rivals, Assumptions())
   expect not is_escape(path_of([[1, 1, 1, 1]]), challenger, rivals, Assumptions())
+}
+
+test "a size has axes for its own levels, and for the first of any that never exceeds it" {
+  ratio = factor("k", 1).times(factor("m", 0, 1)).times(factor("n", 1, 1))
+  (given, expected) = each(
+    (Assumptions(), "k1 m2 n1 n2"),
+    (Assumptions().and_at_most("k", "m"), "k1 m1 m2 n1 n2"),
+    (Assumptions().and_at_most("m", "k"), "k1 k2 m2 n1 n2"),
+  )
+
+  expect Axes(ratio, [ratio], given).all.map(axis => "{axis.size}{axis.level}").join(" ")
+    == expected
 }
