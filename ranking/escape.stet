@@ -19,12 +19,12 @@
 // So the search finds a path by linear programming, and wherever that breaks the second rule, tries
 // both ways of keeping it. At worst, that takes time exponential in the number of sizes.
 
-import ../numbers/exponent
-import ../numbers/log_polynomial { LogPolynomial }
 import ../terms/term { Term }
 import ./assumptions { Assumptions }
-import ./cone { Vector, dot }
+import ./axes { Axes }
+import ./cone { Vector }
 import ./dominance
+import ./paths { Case, diverges, holds_up, outgrows, pulls_ahead }
 
 // Returns whether the challenger is O(the sum of the rivals).
 pub fn is_bounded(challenger: Term, rivals: Set<Term>, given: Assumptions) -> Bool {
@@ -49,10 +49,10 @@ pub fn is_bounded(challenger: Term, rivals: Set<Term>, given: Assumptions) -> Bo
 fn is_escape(path: [Vector], challenger: Term, rivals: Set<Term>, given: Assumptions) -> Bool {
   ratios = rivals.map(rival => challenger.over(rival))
   axes = Axes(challenger, ratios, given)
-  case = axes.first_case(ratios, given)
+  case = first_case(axes, ratios, given)
   case.limits.all(limit => limit.is_met(path))
     and case.outgrows.all(((a, b)) => outgrows(path, a, b))
-    and axes.find_mismatch(path) is none
+    and list_rules(axes).all(rule => rule.is_kept(path))
 }
 
 fn find_escape(challenger: Term, rivals: Set<Term>, given: Assumptions) -> List<Vector>? {
@@ -60,103 +60,35 @@ fn find_escape(challenger: Term, rivals: Set<Term>, given: Assumptions) -> List<
 
   ratios = rivals.map(rival => challenger.over(rival))
   axes = Axes(challenger, ratios, given)
+  rules = list_rules(axes)
 
-  var pending = List.filled(1, axes.first_case(ratios, given))
+  var pending = List.filled(1, first_case(axes, ratios, given))
   while pending.pop() is some(case) {
     path = case.find_path(axes.count()) else continue
-    (a, b) = axes.find_mismatch(path) else {
+    broken = rules.first_where(rule => not rule.is_kept(path)) else {
       if not is_escape(path, challenger, rivals, given) { panic("the path isn't an escape") }
       return path
     }
 
-    var ahead = copy case
-    ahead.outgrows.push((a, b))
-    ahead.limits.push(Limit { form: axes.difference(a + 1, b + 1), must_diverge: true })
-
-    var behind = copy case
-    behind.stays_within.push((a, b))
-    behind.limits.push(Limit { form: axes.difference(b + 1, a + 1), must_diverge: false })
-    pending.extend([behind, ahead])
+    for way in reverse broken.ways(axes) { pending.push(case.joined(way)) }
   }
 
   none
 }
 
-// A size's axes are in a row, one for each level from the first that matters to the last. The
-// search only has to order those that have a logarithm, so a size with one level costs it little.
-type Axes { all: List<Axis> }
-
-type Axis { size: Text, level: Size }
-
-// The challenger's sizes come first, since their order is the likeliest to settle the search.
-fn Axes.new(challenger: Term, ratios: [Term], given: Assumptions) -> Axes {
-  var spans = Map<Text, Span>()
-  for ratio in ratios {
-    for (size, growth) in ratio.rates {
-      for level, power in growth.exponents {
-        if not power.is_zero() { spans.get_or_insert(size, Span(level)).cover(level) }
-      }
-    }
-  }
-
-  // If m <= n, it's enough that m's first axis is at most n's plus a constant. Lowering m to n then
-  // changes no term by more than a constant factor.
-  for (smaller, first) in spans.map((size, span) => (size, span.first)) {
-    for larger, edit span in spans {
-      if given.is_at_most(smaller, larger) { span.cover(first) }
-    }
-  }
-
-  var all = List<Axis>()
-  for size in spans.keys().sorted_by(size => not challenger.has(size)) {
-    for level in spans[size].first..=spans[size].last { all.push(Axis { size, level }) }
-  }
-
-  Axes { all }
-}
-
-type Span { first: Size, last: Size }
-
-fn Span.new(level: Size) -> Span { Span { first: level, last: level } }
-
-fn Span.cover(edit self, level: Size) {
-  @first = min(@first, level)
-  @last = max(@last, level)
-}
-
-fn Axes.count(self) -> Size { @all.size }
-
-fn Axes.unit(self, axis: Int) -> Vector {
-  List.filled_by(@count(), other => LogPolynomial(if other == axis { 1 } else { 0 }))
-}
-
-fn Axes.difference(self, larger: Int, smaller: Int) -> Vector {
-  var form = @unit(larger)
-  form[smaller] = LogPolynomial(-1)
-  form
-}
-
-// Returns a positive multiple of a term's logarithm.
-fn Axes.log_form(self, ratio: Term) -> Vector {
-  exponent.clear_denominators(@all.map(axis => ratio.rate_of(axis.size).at(axis.level)))
-}
-
 // Says that every ratio and every axis goes to infinity, that an axis outgrows its logarithm, and
 // that the assumptions hold.
-fn Axes.first_case(self, ratios: [Term], given: Assumptions) -> Case {
-  var case = Case {
-    limits: ratios.map(ratio => Limit { form: @log_form(ratio), must_diverge: true }),
+fn first_case(axes: Axes, ratios: [Term], given: Assumptions) -> Case {
+  var case = Case { limits: ratios.map(ratio => diverges(axes.log_form(ratio))) }
+  for axis in 0..axes.count() {
+    case.limits.push(diverges(axes.unit(axis)))
+    if axes.has_log(axis) { case.outgrows.push((axis, axis + 1)) }
   }
 
-  for axis in 0..@count() {
-    case.limits.push(Limit { form: @unit(axis), must_diverge: true })
-    if @has_log(axis) { case.outgrows.push((axis, axis + 1)) }
-  }
-
-  for a, smaller in @all {
-    for b, larger in @all {
+  for a, smaller in axes.all {
+    for b, larger in axes.all {
       if a != b and smaller.level == larger.level and given.is_at_most(smaller.size, larger.size) {
-        case.limits.push(Limit { form: @difference(b, a), must_diverge: false })
+        case.limits.push(holds_up(axes.difference(b, a)))
       }
     }
   }
@@ -164,94 +96,38 @@ fn Axes.first_case(self, ratios: [Term], given: Assumptions) -> Case {
   case
 }
 
-// Returns whether the next axis is this one's logarithm.
-fn Axes.has_log(self, axis: Int) -> Bool {
-  @all.get(axis + 1) is some(next) and next.size == @all[axis].size
-}
+// A condition that isn't linear, but is kept in one of several ways that are.
+// - `order`: the first axis outgrows the second just when the difference of their logarithms goes
+//   to infinity.
+type Rule = order(Int, Int)
 
-// Finds two axes whose order on the path disagrees with the difference of their logarithms.
-fn Axes.find_mismatch(self, path: [Vector]) -> (Int, Int)? {
-  for later in 0..@count() {
-    if not @has_log(later) { continue }
+fn list_rules(axes: Axes) -> List<Rule> {
+  var rules = List<Rule>(), with_logs = List<Int>()
+  for later in 0..axes.count() {
+    if not axes.has_log(later) { continue }
 
-    for earlier in 0..later {
-      if not @has_log(earlier) { continue }
-
-      for (a, b) in [(earlier, later), (later, earlier)] {
-        if outgrows(path, a, b) != pulls_ahead(path, a + 1, b + 1) { return (a, b) }
-      }
-    }
-  }
-
-  none
-}
-
-// Returns whether axis a, divided by axis b, goes to infinity.
-fn outgrows(path: [Vector], a: Int, b: Int) -> Bool {
-  path.first_where(stage => not stage[a].is_zero() or not stage[b].is_zero()) is some(first)
-    and first[b].is_zero()
-}
-
-// Returns whether axis a, minus axis b, goes to infinity.
-fn pulls_ahead(path: [Vector], a: Int, b: Int) -> Bool {
-  path.first_where(stage => stage[a] != stage[b]) is some(first)
-    and first[a].minus(first[b]).sign() > 0
-}
-
-// A form that has to go to infinity, or else just stay above some constant.
-type Limit { form: Vector, must_diverge: Bool }
-
-fn Limit.is_met(self, path: [Vector]) -> Bool {
-  for stage in path {
-    direction = dot(@form, stage).sign()
-    if direction != 0 { return direction > 0 }
-  }
-
-  not @must_diverge
-}
-
-// What a path has to do. In each pair, the first axis outgrows the second, or stays within a
-// constant factor of it.
-type Case {
-  limits: List<Limit>,
-  outgrows: List<(Int, Int)> = [],
-  stays_within: List<(Int, Int)> = [],
-}
-
-// Each stage makes as many forms positive as it can. That never hurts a later stage, which is free
-// of those forms.
-fn Case.find_path(self, axis_count: Size) -> List<Vector>? {
-  var path = List<Vector>(), open = copy @limits, has_begun = List.filled(axis_count, false)
-  while open.any(limit => limit.must_diverge) {
-    stage = @next_stage(open.map(limit => limit.form), has_begun)
-    before = open.size
-    open.retain(limit => dot(limit.form, stage).is_zero())
-    if open.size == before { return none }
-
-    for axis, value in stage {
-      if not value.is_zero() { has_begun[axis] = true }
+    for earlier in with_logs {
+      rules.extend([:order(earlier, later), :order(later, earlier)])
     }
 
-    path.push(stage)
+    with_logs.push(later)
   }
 
-  path
+  rules
 }
 
-// An axis begins after any that outgrows it, and no sooner than any that it stays within.
-fn Case.next_stage(self, forms: [Vector], has_begun: [Bool]) -> Vector {
-  var is_free = List.filled(has_begun.size, true)
-  for (a, b) in @outgrows {
-    if not has_begun[a] { is_free[b] = false }
+fn Rule.is_kept(self, path: [Vector]) -> Bool {
+  match self {
+    :order(a, b) => outgrows(path, a, b) == pulls_ahead(path, a + 1, b + 1)
   }
+}
 
-  loop {
-    stage = cone.inner_point(forms, is_free)
-    early = @stays_within.filter(((a, b)) => {
-      not has_begun[b] and stage[b].is_zero() and not stage[a].is_zero()
-    })
-
-    if early.is_empty() { return stage }
-    for (a, _) in early { is_free[a] = false }
+// Every path of real sizes keeps the rule in one of these ways.
+fn Rule.ways(self, axes: Axes) -> List<Case> {
+  match self {
+    :order(a, b) => [
+      Case { limits: [diverges(axes.difference(a + 1, b + 1))], outgrows: [(a, b)] },
+      Case { limits: [holds_up(axes.difference(b + 1, a + 1))], stays_within: [(a, b)] },
+    ]
   }
 }

@@ -1,4 +1,5 @@
 import ../numbers/exponent { Exponent }
+import ../numbers/log_polynomial { LogPolynomial }
 import ../terms/rate { Rate }
 
 // Returns `size^power (log size)^logs`.
