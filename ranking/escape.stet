@@ -11,20 +11,20 @@
 //
 // Not every path belongs to real sizes, since an axis is the logarithm of the one before it. A path
 // does exactly when
-// - every axis goes to infinity, and outgrows its own logarithm, and
+// - an axis and its logarithm both stay constant, or both go to infinity with the axis outgrowing
+//   the logarithm, and
 // - an axis outgrows another just when the difference of their logarithms goes to infinity.
-// Given those, the T's can be chosen from the last to the first, by taking exponentials. A size
-// that stays bounded needs no path of its own, since it may as well grow very slowly.
+// Given those, the T's can be chosen from the last to the first, by taking exponentials.
 //
-// So the search finds a path by linear programming, and wherever that breaks the second rule, tries
-// both ways of keeping it. At worst, that takes time exponential in the number of sizes.
+// So the search finds a path by linear programming, and wherever that breaks a rule, tries each
+// way of keeping it. At worst, that takes time exponential in the number of sizes.
 
 import ../terms/term { Term }
 import ./assumptions { Assumptions }
 import ./axes { Axes }
 import ./cone { Vector }
 import ./dominance
-import ./paths { Case, diverges, holds_up, outgrows, pulls_ahead }
+import ./paths { Case, diverges, grows, outgrows, pulls_ahead, stays_down, stays_up }
 
 // Returns whether the challenger is O(the sum of the rivals).
 pub fn is_bounded(challenger: Term, rivals: Set<Term>, given: Assumptions) -> Bool {
@@ -49,9 +49,7 @@ pub fn is_bounded(challenger: Term, rivals: Set<Term>, given: Assumptions) -> Bo
 fn is_escape(path: [Vector], challenger: Term, rivals: Set<Term>, given: Assumptions) -> Bool {
   ratios = rivals.map(rival => challenger.over(rival))
   axes = Axes(challenger, ratios, given)
-  case = first_case(axes, ratios, given)
-  case.limits.all(limit => limit.is_met(path))
-    and case.outgrows.all(((a, b)) => outgrows(path, a, b))
+  first_case(axes, ratios, given).limits.all(limit => limit.is_met(path))
     and list_rules(axes).all(rule => rule.is_kept(path))
 }
 
@@ -76,19 +74,19 @@ fn find_escape(challenger: Term, rivals: Set<Term>, given: Assumptions) -> List<
   none
 }
 
-// Says that every ratio and every axis goes to infinity, that an axis outgrows its logarithm, and
-// that the assumptions hold.
+// Says that every ratio goes to infinity, that no axis shrinks or begins as late as its logarithm,
+// and that the assumptions hold.
 fn first_case(axes: Axes, ratios: [Term], given: Assumptions) -> Case {
   var case = Case { limits: ratios.map(ratio => diverges(axes.log_form(ratio))) }
   for axis in 0..axes.count() {
-    case.limits.push(diverges(axes.unit(axis)))
+    case.limits.push(stays_up(axes.unit(axis)))
     if axes.has_log(axis) { case.outgrows.push((axis, axis + 1)) }
   }
 
   for a, smaller in axes.all {
     for b, larger in axes.all {
       if a != b and smaller.level == larger.level and given.is_at_most(smaller.size, larger.size) {
-        case.limits.push(holds_up(axes.difference(b, a)))
+        case.limits.push(stays_down(axes.difference(a, b)))
       }
     }
   }
@@ -97,15 +95,17 @@ fn first_case(axes: Axes, ratios: [Term], given: Assumptions) -> Case {
 }
 
 // A condition that isn't linear, but is kept in one of several ways that are.
+// - `growth`: the axis stays constant with its logarithm, or both grow and it's the faster.
 // - `order`: the first axis outgrows the second just when the difference of their logarithms goes
 //   to infinity.
-type Rule = order(Int, Int)
+type Rule = growth(Int) | order(Int, Int)
 
 fn list_rules(axes: Axes) -> List<Rule> {
   var rules = List<Rule>(), with_logs = List<Int>()
   for later in 0..axes.count() {
     if not axes.has_log(later) { continue }
 
+    rules.push(:growth(later))
     for earlier in with_logs {
       rules.extend([:order(earlier, later), :order(later, earlier)])
     }
@@ -118,6 +118,11 @@ fn list_rules(axes: Axes) -> List<Rule> {
 
 fn Rule.is_kept(self, path: [Vector]) -> Bool {
   match self {
+    :growth(axis) => if grows(path, axis + 1) {
+      outgrows(path, axis, axis + 1)
+    } else {
+      not grows(path, axis)
+    }
     :order(a, b) => outgrows(path, a, b) == pulls_ahead(path, a + 1, b + 1)
   }
 }
@@ -125,9 +130,13 @@ fn Rule.is_kept(self, path: [Vector]) -> Bool {
 // Every path of real sizes keeps the rule in one of these ways.
 fn Rule.ways(self, axes: Axes) -> List<Case> {
   match self {
+    :growth(axis) => [
+      Case { limits: [diverges(axes.unit(axis + 1))] },
+      Case { limits: [stays_down(axes.unit(axis))] },
+    ]
     :order(a, b) => [
       Case { limits: [diverges(axes.difference(a + 1, b + 1))], outgrows: [(a, b)] },
-      Case { limits: [holds_up(axes.difference(b + 1, a + 1))], stays_within: [(a, b)] },
+      Case { limits: [stays_down(axes.difference(a + 1, b + 1))], stays_within: [(a, b)] },
     ]
   }
 }

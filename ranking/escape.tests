@@ -33,6 +33,16 @@ test "a path is only an escape if real sizes can follow it" {
   expect not is_escape(path_of([[1, 1, 1, 1]]), challenger, rivals, Assumptions())
 }
 
+// The axes are log m, log log m, log n and log log n.
+test "a size may stay constant, but only along with its logarithm" {
+  challenger = factor("m", 1, 1).times(factor("n", 1, 1))
+  rivals = Set.of([Term.constant()])
+  expect is_escape(path_of([[1, 0, 0, 0], [0, 1, 0, 0]]), challenger, rivals, Assumptions())
+
+  expect not is_escape(path_of([[0, 0, 1, 0]]), challenger, rivals, Assumptions())
+  expect not is_escape(path_of([[0, 0, 0, 1]]), challenger, rivals, Assumptions())
+}
+
 test "a size has axes for its own levels, and for the first of any that never exceeds it" {
   ratio = factor("k", 1).times(factor("m", 0, 1)).times(factor("n", 1, 1))
   (given, expected) = each(

@@ -2,6 +2,8 @@
 
 import ./cone { Vector, dot }
 
+pub fn grows(path: [Vector], axis: Int) -> Bool { path.any(stage => not stage[axis].is_zero()) }
+
 // Returns whether axis a, divided by axis b, goes to infinity.
 pub fn outgrows(path: [Vector], a: Int, b: Int) -> Bool {
   path.first_where(stage => not stage[a].is_zero() or not stage[b].is_zero()) is some(first)
@@ -18,7 +20,9 @@ pub fn pulls_ahead(path: [Vector], a: Int, b: Int) -> Bool {
 pub data Limit { form: Vector, must_diverge: Bool }
 
 pub fn diverges(take form: Vector) -> Limit { Limit { form, must_diverge: true } }
-pub fn holds_up(take form: Vector) -> Limit { Limit { form, must_diverge: false } }
+pub fn stays_up(take form: Vector) -> Limit { Limit { form, must_diverge: false } }
+
+pub fn stays_down(form: Vector) -> Limit { stays_up(form.map(value => value.negated())) }
 
 pub fn Limit.is_met(self, path: [Vector]) -> Bool {
   for stage in path {
@@ -29,8 +33,8 @@ pub fn Limit.is_met(self, path: [Vector]) -> Bool {
   not @must_diverge
 }
 
-// What a path has to do. In each pair, the first axis outgrows the second, or stays within a
-// constant factor of it.
+// What a path has to do. In each pair, the first axis outgrows the second if that grows at all,
+// or stays within a constant factor of it.
 pub data Case {
   limits: List<Limit>,
   outgrows: List<(Int, Int)> = [],
@@ -46,14 +50,14 @@ pub fn Case.joined(self, other: Case) -> Case {
 }
 
 // Each stage makes as many forms positive as it can. That never hurts a later stage, which is free
-// of those forms.
+// of those forms. The limits have to include each axis's own, so an axis grows if it can.
 pub fn Case.find_path(self, axis_count: Size) -> List<Vector>? {
   var path = List<Vector>(), open = copy @limits, has_begun = List.filled(axis_count, false)
-  while open.any(limit => limit.must_diverge) {
+  while open.any(limit => limit.must_diverge) or has_begun.has(false) {
     stage = @next_stage(open.map(limit => limit.form), has_begun)
     before = open.size
     open.retain(limit => dot(limit.form, stage).is_zero())
-    if open.size == before { return none }
+    if open.size == before { break }
 
     for axis, value in stage {
       if not value.is_zero() { has_begun[axis] = true }
@@ -62,7 +66,7 @@ pub fn Case.find_path(self, axis_count: Size) -> List<Vector>? {
     path.push(stage)
   }
 
-  path
+  if open.any(limit => limit.must_diverge) { none } else { path }
 }
 
 // An axis begins after any that outgrows it, and no sooner than any that it stays within.
