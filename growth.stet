@@ -14,7 +14,6 @@ import ./costs/syntax { Formula }
 import ./numbers/exponent { Exponent }
 import ./numbers/primes
 import ./ranking/assumptions
-import ./ranking/dominance
 import ./ranking/escape
 import ./terms/fastest { are_covered, have_reduced_fractions, is_covered, is_sum, is_unbeaten }
 import ./terms/names
@@ -34,12 +33,12 @@ pub type Positive = primes.Positive
 // A positive fraction, written as `Fraction(2)` or `Fraction(3, 2)`.
 pub type Fraction = exponent.Fraction
 
-// Statements that one size never exceeds another. Start with `at_most`, or `Assumptions()` for
-// none.
+// Statements that one size never exceeds another, or that one cost is within another. Start with
+// `at_most` or `within`, or `Assumptions()` for none.
 pub type Assumptions = assumptions.Assumptions
 
 // A sum of terms with no constant factors, in which no term grows at least as fast as another.
-pub type Cost { terms: Set<Term> }
+pub type Cost { internal readonly terms: Set<Term> }
   claim every kept in @terms {
     every other in @terms { not displaces(other, kept, Assumptions()) }
   }
@@ -108,6 +107,10 @@ pub fn at_most(smaller: Name, larger: Name) -> Assumptions {
 
   Assumptions().and_at_most(smaller, larger)
 }
+
+// Assumes that one cost is O(another), with a constant factor that nobody knows. So `m` within `n`
+// allows `m = 2 n`, which `at_most` doesn't. Add more with `and_within`.
+pub fn within(small: Cost, large: Cost) -> Assumptions { Assumptions().and_within(small, large) }
 
 // Returns the cost of doing both.
 pub fn Cost.plus(self, other: Cost) -> Cost {
@@ -311,11 +314,11 @@ fn find_winner(rivals: Set<Term>, loser: Term, given: Assumptions) -> read Term?
 // Says that a term was dropped only when one that's kept grows at least as fast.
 spec fn accounts_for(kept: Set<Term>, terms: Set<Term>, given: Assumptions) -> Bool {
   every small in terms {
-    kept.has(small) or any large in kept { dominance.is_within(small, large, given) }
+    kept.has(small) or any large in kept { escape.is_within(small, large, given) }
   }
 }
 
-// If two sizes never exceed each other, different terms can grow equally fast, and one has to stay.
+// Under assumptions, different terms can grow equally fast, and one has to stay.
 fn displaces(winner: Term, loser: Term, given: Assumptions) -> Bool {
   claim if given.is_empty() and has_reduced_fractions(winner) and has_reduced_fractions(loser) {
     result == (winner != loser and never_outgrows(loser, winner))
@@ -326,6 +329,6 @@ fn displaces(winner: Term, loser: Term, given: Assumptions) -> Bool {
   }
 
   winner != loser
-    and dominance.is_within(loser, winner, given)
-    and (not dominance.is_within(winner, loser, given) or winner.comes_before(loser))
+    and escape.is_within(loser, winner, given)
+    and (not escape.is_within(winner, loser, given) or winner.comes_before(loser))
 }

@@ -1,9 +1,16 @@
-// What's known about the order of the sizes.
+// What's known about the sizes: that some never exceed others, and that some costs are within
+// others.
 
+import ../growth { Cost }
 import ../terms/names { Name }
+import ../terms/term { Term }
 
 // `ceilings` maps a size to all those that it never exceeds, directly or through others.
-pub type Assumptions { ceilings: Map<Text, Set<Text>> }
+pub type Assumptions { ceilings: Map<Text, Set<Text>>, bounds: Set<Bound> }
+
+// Says that a term is within a sum. It holds the term divided by each of the sum's terms, and those
+// ratios never all go to infinity together.
+pub data Bound { ratios: List<Term> }
 
 // Assumes nothing.
 pub fn Assumptions.new() -> Assumptions {
@@ -11,7 +18,7 @@ pub fn Assumptions.new() -> Assumptions {
     every b: Text { result.is_at_most(a, b) == (a == b) }
   }
 
-  Assumptions { ceilings: Map() }
+  Assumptions { ceilings: Map(), bounds: Set() }
 }
 
 // Returns these assumptions, with one more: that `smaller` never exceeds `larger`.
@@ -55,7 +62,18 @@ spec fn lists(ceilings: Map<Text, Set<Text>>, smaller: Text, larger: Text) -> Bo
   ceilings.get(smaller) is some(above) and above.has(larger)
 }
 
-pub fn Assumptions.is_empty(self) -> Bool { @ceilings.is_empty() }
+// Returns these assumptions, with one more: that `small` is O(`large`).
+pub fn Assumptions.and_within(take self, small: Cost, large: Cost) -> Assumptions {
+  for product in small.terms {
+    @bounds.put(Bound { ratios: large.terms.map(rival => product.over(rival)) })
+  }
+
+  self
+}
+
+pub fn Assumptions.is_empty(self) -> Bool { @ceilings.is_empty() and @bounds.is_empty() }
+
+internal fn Assumptions.all_bounds(self) -> List<Bound> { @bounds.keys() }
 
 // Returns whether it follows that `smaller` never exceeds `larger`.
 pub fn Assumptions.is_at_most(self, smaller: Str, larger: Str) -> Bool {

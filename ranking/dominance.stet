@@ -10,7 +10,7 @@ import ../terms/rate { Rate }
 import ../terms/term { Term }
 import ./assumptions { Assumptions }
 
-// Returns whether `small` is O(`large`).
+// Returns whether `small` is O(`large`), going by the order of the sizes and not by any bounds.
 pub fn is_within(small: Term, large: Term, given: Assumptions) -> Bool {
   claim if small.is_within(large) { result }
   claim if given.is_empty() { result == small.is_within(large) }

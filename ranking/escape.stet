@@ -16,20 +16,29 @@
 // - an axis outgrows another just when the difference of their logarithms goes to infinity.
 // Given those, the T's can be chosen from the last to the first, by taking exponentials.
 //
+// A bound says that its own ratios don't all go to infinity, which is a third rule. Its constant
+// doesn't come into that, so what's found holds for any constant.
+//
 // So the search finds a path by linear programming, and wherever that breaks a rule, tries each
-// way of keeping it. At worst, that takes time exponential in the number of sizes.
+// way of keeping it. At worst, that takes time exponential in the number of sizes and bounds.
 
 import ../terms/term { Term }
-import ./assumptions { Assumptions }
+import ./assumptions { Assumptions, Bound }
 import ./axes { Axes }
 import ./cone { Vector }
 import ./dominance
-import ./paths { Case, diverges, grows, outgrows, pulls_ahead, stays_down, stays_up }
+import ./paths { Case, direction, diverges, grows, outgrows, pulls_ahead, stays_down, stays_up }
+
+// Returns whether `small` is O(`large`).
+pub fn is_within(small: Term, large: Term, given: Assumptions) -> Bool {
+  dominance.is_within(small, large, given)
+    or (not given.all_bounds().is_empty() and find_escape(small, Set.of([large]), given) is none)
+}
 
 // Returns whether the challenger is O(the sum of the rivals).
 pub fn is_bounded(challenger: Term, rivals: Set<Term>, given: Assumptions) -> Bool {
   spec has_bound = rivals.has(challenger)
-    or any rival in rivals { dominance.is_within(challenger, rival, given) }
+    or any rival in rivals { is_within(challenger, rival, given) }
 
   claim if has_bound { result }
   claim if rivals.size <= 1 { result == has_bound }
@@ -40,7 +49,7 @@ pub fn is_bounded(challenger: Term, rivals: Set<Term>, given: Assumptions) -> Bo
   }
 
   rivals.has(challenger)
-    or rivals.any(rival => dominance.is_within(challenger, rival, given))
+    or rivals.any(rival => is_within(challenger, rival, given))
     or (rivals.size > 1 and find_escape(challenger, rivals, given) is none)
 }
 
@@ -48,19 +57,21 @@ pub fn is_bounded(challenger: Term, rivals: Set<Term>, given: Assumptions) -> Bo
 // behind.
 fn is_escape(path: [Vector], challenger: Term, rivals: Set<Term>, given: Assumptions) -> Bool {
   ratios = rivals.map(rival => challenger.over(rival))
-  axes = Axes(challenger, ratios, given)
-  first_case(axes, ratios, given).limits.all(limit => limit.is_met(path))
-    and list_rules(axes).all(rule => rule.is_kept(path))
+  bounds = given.all_bounds()
+  axes = Axes(challenger, ratios + bounds.flat_map(bound => bound.ratios), given)
+  first_case(axes, ratios, bounds, given).limits.all(limit => limit.is_met(path))
+    and list_rules(axes, bounds).all(rule => rule.is_kept(path))
 }
 
 fn find_escape(challenger: Term, rivals: Set<Term>, given: Assumptions) -> List<Vector>? {
   claim if result is some(path) { is_escape(path, challenger, rivals, given) }
 
   ratios = rivals.map(rival => challenger.over(rival))
-  axes = Axes(challenger, ratios, given)
-  rules = list_rules(axes)
+  bounds = given.all_bounds()
+  axes = Axes(challenger, ratios + bounds.flat_map(bound => bound.ratios), given)
+  rules = list_rules(axes, bounds)
 
-  var pending = List.filled(1, first_case(axes, ratios, given))
+  var pending = List.filled(1, first_case(axes, ratios, bounds, given))
   while pending.pop() is some(case) {
     path = case.find_path(axes.count()) else continue
     broken = rules.first_where(rule => not rule.is_kept(path)) else {
@@ -75,8 +86,8 @@ fn find_escape(challenger: Term, rivals: Set<Term>, given: Assumptions) -> List<
 }
 
 // Says that every ratio goes to infinity, that no axis shrinks or begins as late as its logarithm,
-// and that the assumptions hold.
-fn first_case(axes: Axes, ratios: [Term], given: Assumptions) -> Case {
+// and that the assumptions hold, apart from bounds by a sum.
+fn first_case(axes: Axes, ratios: [Term], bounds: [Bound], given: Assumptions) -> Case {
   var case = Case { limits: ratios.map(ratio => diverges(axes.log_form(ratio))) }
   for axis in 0..axes.count() {
     case.limits.push(stays_up(axes.unit(axis)))
@@ -91,17 +102,28 @@ fn first_case(axes: Axes, ratios: [Term], given: Assumptions) -> Case {
     }
   }
 
+  for bound in bounds {
+    if bound.ratios is [only] { case.limits.push(stays_down(axes.log_form(only))) }
+  }
+
   case
 }
 
 // A condition that isn't linear, but is kept in one of several ways that are.
+// - `bound`: at least one of the forms doesn't go to infinity.
 // - `growth`: the axis stays constant with its logarithm, or both grow and it's the faster.
 // - `order`: the first axis outgrows the second just when the difference of their logarithms goes
 //   to infinity.
-type Rule = growth(Int) | order(Int, Int)
+type Rule = bound(List<Vector>) | growth(Int) | order(Int, Int)
 
-fn list_rules(axes: Axes) -> List<Rule> {
+fn list_rules(axes: Axes, bounds: [Bound]) -> List<Rule> {
   var rules = List<Rule>(), with_logs = List<Int>()
+  for bound in bounds {
+    if bound.ratios.size > 1 {
+      rules.push(:bound(bound.ratios.map(ratio => axes.log_form(ratio))))
+    }
+  }
+
   for later in 0..axes.count() {
     if not axes.has_log(later) { continue }
 
@@ -118,6 +140,7 @@ fn list_rules(axes: Axes) -> List<Rule> {
 
 fn Rule.is_kept(self, path: [Vector]) -> Bool {
   match self {
+    :bound(forms) => forms.any(form => direction(form, path) <= 0)
     :growth(axis) => if grows(path, axis + 1) {
       outgrows(path, axis, axis + 1)
     } else {
@@ -130,6 +153,9 @@ fn Rule.is_kept(self, path: [Vector]) -> Bool {
 // Every path of real sizes keeps the rule in one of these ways.
 fn Rule.ways(self, axes: Axes) -> List<Case> {
   match self {
+    :bound(forms) => List.filled_by(forms.size, first => {
+      Case { limits: forms[..first].map(form => diverges(form)) + [stays_down(forms[first])] }
+    })
     :growth(axis) => [
       Case { limits: [diverges(axes.unit(axis + 1))] },
       Case { limits: [stays_down(axes.unit(axis))] },

@@ -25,12 +25,17 @@ pub fn stays_up(take form: Vector) -> Limit { Limit { form, must_diverge: false 
 pub fn stays_down(form: Vector) -> Limit { stays_up(form.map(value => value.negated())) }
 
 pub fn Limit.is_met(self, path: [Vector]) -> Bool {
+  direction(@form, path) >= if @must_diverge { 1 } else { 0 }
+}
+
+// Returns -1, 0 or 1, as the form goes to minus infinity, stays near zero or goes to infinity.
+pub fn direction(form: Vector, path: [Vector]) -> Int {
   for stage in path {
-    direction = dot(@form, stage).sign()
-    if direction != 0 { return direction > 0 }
+    sign = dot(form, stage).sign()
+    if sign != 0 { return sign }
   }
 
-  not @must_diverge
+  0
 }
 
 // What a path has to do. In each pair, the first axis outgrows the second if that grows at all,
