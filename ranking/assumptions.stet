@@ -6,7 +6,8 @@ import ../terms/names { Name }
 import ../terms/term { Term }
 
 // `ceilings` maps a size to all those that it never exceeds, directly or through others.
-pub type Assumptions { ceilings: Map<Text, Set<Text>>, bounds: Set<Bound> }
+// `bounds` maps a size to those that it could break by growing.
+pub type Assumptions { ceilings: Map<Text, Set<Text>>, bounds: Map<Text, Set<Bound>> }
 
 // Says that a term is within a sum. It holds the term divided by each of the sum's terms, and those
 // ratios never all go to infinity together.
@@ -18,7 +19,7 @@ pub fn Assumptions.new() -> Assumptions {
     every b: Text { result.is_at_most(a, b) == (a == b) }
   }
 
-  Assumptions { ceilings: Map(), bounds: Set() }
+  Assumptions { ceilings: Map(), bounds: Map() }
 }
 
 // Returns these assumptions, with one more: that `smaller` never exceeds `larger`.
@@ -65,7 +66,8 @@ spec fn lists(ceilings: Map<Text, Set<Text>>, smaller: Text, larger: Text) -> Bo
 // Returns these assumptions, with one more: that `small` is O(`large`).
 pub fn Assumptions.and_within(take self, small: Cost, large: Cost) -> Assumptions {
   for product in small.terms {
-    @bounds.put(Bound { ratios: large.terms.map(rival => product.over(rival)) })
+    bound = Bound { ratios: large.terms.map(rival => product.over(rival)) }
+    for size in sizes_with_sign(bound.ratios, 1) { @bounds.get_or_insert(size, Set()).add(bound) }
   }
 
   self
@@ -73,7 +75,59 @@ pub fn Assumptions.and_within(take self, small: Cost, large: Cost) -> Assumption
 
 pub fn Assumptions.is_empty(self) -> Bool { @ceilings.is_empty() and @bounds.is_empty() }
 
-internal fn Assumptions.all_bounds(self) -> List<Bound> { @bounds.keys() }
+internal fn Assumptions.has_order(self) -> Bool { not @ceilings.is_empty() }
+
+// Returns false if no bound can bear on how the term's sizes grow. It's quicker than `bounds_on`.
+internal fn Assumptions.may_bound(self, product: Term) -> Bool {
+  not @bounds.is_empty()
+    and product.rates.any(entry => @bounds.has(entry.0) or @ceilings.has(entry.0))
+}
+
+// Returns the bounds that could keep the ratios from all going to infinity, without looking at the
+// rest.
+//
+// A size is *needed* if it raises one of these ratios, lowers a ratio of a bound that's returned,
+// or is a ceiling of one that's needed. Any other size may as well be 1. That meets each bound
+// that's left out, since it has a ratio which no needed size raises.
+internal fn Assumptions.bounds_on(self, ratios: [Term]) -> List<Bound> {
+  if @bounds.is_empty() { return [] }
+
+  var needed = Set<Text>(), found = Set<Bound>(), visited = 0
+  @add_with_ceilings(edit needed, sizes_with_sign(ratios, 1))
+  while visited < needed.size {
+    candidates = @bounds.get(needed.key_at(visited))
+    visited += 1
+    for bound in candidates else continue {
+      if bound.ratios.all(ratio => is_raised(ratio, needed)) and found.add(bound) {
+        @add_with_ceilings(edit needed, sizes_with_sign(bound.ratios, -1))
+      }
+    }
+  }
+
+  found.into_list()
+}
+
+fn Assumptions.add_with_ceilings(self, edit needed: Set<Text>, sizes: Set<Text>) {
+  for size in sizes {
+    if needed.add(size) and @ceilings.get(size) is some(above) { needed.add_all(above) }
+  }
+}
+
+// Returns the sizes that raise any of the ratios, if the sign is 1, or that lower any, if it's -1.
+fn sizes_with_sign(ratios: [Term], sign: Int) -> Set<Text> {
+  var sizes = Set<Text>()
+  for ratio in ratios {
+    for (size, growth) in ratio.rates {
+      if growth.sign() == sign { sizes.add(size) }
+    }
+  }
+
+  sizes
+}
+
+fn is_raised(ratio: Term, sizes: Set<Text>) -> Bool {
+  ratio.rates.any(((size, growth)) => sizes.has(size) and growth.sign() > 0)
+}
 
 // Returns whether it follows that `smaller` never exceeds `larger`.
 pub fn Assumptions.is_at_most(self, smaller: Str, larger: Str) -> Bool {

@@ -1,3 +1,5 @@
+import ../growth { parse }
+
 type Letter = a | b | c | d | e
 
 test "a size is at most another just when a chain of assumptions says so" (
@@ -17,4 +19,30 @@ test "a size is at most another just when a chain of assumptions says so" (
   for end in Letter.all {
     expect given.is_at_most(start.name, end.name) == reached.has(end)
   }
+}
+
+fn Assumptions.and_bound(take self, small: Str, large: Str) -> Assumptions {
+  @and_within(parse(small), parse(large))
+}
+
+test "a bound only bears on a ratio if it stands in the way of a size that has to grow" {
+  given = Assumptions()
+    .and_bound("a", "b + c")
+    .and_at_most("c", "d")
+    .and_bound("d", "e")
+    .and_bound("x y", "x + y")
+    .and_bound("1", "p / q")
+
+  (ratio, count) = each(
+    ("a", 2),
+    ("b", 0),
+    ("c", 1),
+    ("e / a", 0),
+    ("x", 0),
+    ("x y", 1),
+    ("p", 0),
+    ("log q / p", 1),
+  )
+
+  expect given.bounds_on(parse(ratio).terms.keys()).size == count
 }

@@ -21,7 +21,7 @@ pub fn is_within(small: Term, large: Term, given: Assumptions) -> Bool {
   }
 
   small.is_within(large)
-    or (not given.is_empty() and cancelling_moves(small, large, given) is not none)
+    or (given.has_order() and cancelling_moves(small, large, given) is not none)
 }
 
 // Multiplies a term by `amount(to) / amount(from)`.

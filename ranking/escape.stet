@@ -31,8 +31,12 @@ import ./paths { Case, direction, diverges, grows, outgrows, pulls_ahead, stays_
 
 // Returns whether `small` is O(`large`).
 pub fn is_within(small: Term, large: Term, given: Assumptions) -> Bool {
-  dominance.is_within(small, large, given)
-    or (not given.all_bounds().is_empty() and find_escape(small, Set.of([large]), given) is none)
+  if dominance.is_within(small, large, given) { return true }
+
+  // That's the whole answer unless a bound bears on it.
+  (given.may_bound(small) or given.may_bound(large))
+    and not given.bounds_on([small.over(large)]).is_empty()
+    and find_escape(small, Set.of([large]), given) is none
 }
 
 // Returns whether the challenger is O(the sum of the rivals).
@@ -57,7 +61,7 @@ pub fn is_bounded(challenger: Term, rivals: Set<Term>, given: Assumptions) -> Bo
 // behind.
 fn is_escape(path: [Vector], challenger: Term, rivals: Set<Term>, given: Assumptions) -> Bool {
   ratios = rivals.map(rival => challenger.over(rival))
-  bounds = given.all_bounds()
+  bounds = given.bounds_on(ratios)
   axes = Axes(challenger, ratios + bounds.flat_map(bound => bound.ratios), given)
   first_case(axes, ratios, bounds, given).limits.all(limit => limit.is_met(path))
     and list_rules(axes, bounds).all(rule => rule.is_kept(path))
@@ -67,7 +71,7 @@ fn find_escape(challenger: Term, rivals: Set<Term>, given: Assumptions) -> List<
   claim if result is some(path) { is_escape(path, challenger, rivals, given) }
 
   ratios = rivals.map(rival => challenger.over(rival))
-  bounds = given.all_bounds()
+  bounds = given.bounds_on(ratios)
   axes = Axes(challenger, ratios + bounds.flat_map(bound => bound.ratios), given)
   rules = list_rules(axes, bounds)
 

@@ -1,6 +1,6 @@
 import growth { parse, within }
 
-import ./stating { assume, rank, simplified }
+import ./stating { assume, numbered, rank, simplified }
 
 test "a graph has at most V^2 edges, however that's stated" {
   given = assume(
@@ -9,6 +9,7 @@ test "a graph has at most V^2 edges, however that's stated" {
       "E within V^2; V <= E",
       "V <= E; E within V^2; V <= E; E within V^2",
       "V <= E; E within V^2; log E within log V",
+      "V <= E; E within V^2; {numbered("x# within y# + z#", 40, "; ")}",
     )
   )
 
@@ -89,4 +90,11 @@ test "two bounds give a name to a quotient" {
   expect rank("m log r", "n", given) == :grows_slower
   expect rank("m log r", "m log n", given) == :grows_slower
   expect rank("log r + log m", "log n", given) == :same
+}
+
+test "a schema's other bounds don't slow a call down" {
+  // The second kind are connected with the costs, but can't bear on them.
+  others = numbered(each("x# log x# within y# + z#", "x# within E y# + V"), 2_000, "; ")
+  given = assume("{others}; V <= E; E within V^2")
+  for _ in 0..100 { expect rank("E log E", "E log V + V", given) == :same }
 }
