@@ -75,15 +75,28 @@ fn find_escape(challenger: Term, rivals: Set<Term>, given: Assumptions) -> List<
   axes = Axes(challenger, ratios + bounds.flat_map(bound => bound.ratios), given)
   rules = list_rules(axes, bounds)
 
-  var pending = List.filled(1, first_case(axes, ratios, bounds, given))
-  while pending.pop() is some(case) {
-    path = case.find_path(axes.count()) else continue
-    broken = rules.first_where(rule => not rule.is_kept(path)) else {
+  // Rules that have led to dead ends are tried first, and the latest to cause one first of all.
+  // Otherwise each rule that has nothing to do with the answer could double the search.
+  var suspects = List<Int>()
+
+  // Each case comes with the rules that it was made to keep, latest first.
+  var pending = List<(Case, List<Int>)>()
+  pending.push((first_case(axes, ratios, bounds, given), []))
+  while pending.pop() is some((case, trail)) {
+    path = case.find_path(axes.count()) else {
+      suspects = Set.of(trail.first_items(1) + suspects + trail).into_list()
+      continue
+    }
+
+    suspect = suspects.first_where(at => not rules[at].is_kept(path))
+    broken = suspect else rules.find_where(rule => not rule.is_kept(path)) else {
       if not is_escape(path, challenger, rivals, given) { panic("the path isn't an escape") }
       return path
     }
 
-    for way in reverse broken.ways(axes) { pending.push(case.joined(way)) }
+    for way in reverse rules[broken].ways(axes) {
+      pending.push((case.joined(way), [broken] + trail))
+    }
   }
 
   none

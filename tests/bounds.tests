@@ -98,3 +98,20 @@ test "a schema's other bounds don't slow a call down" {
   given = assume("{others}; V <= E; E within V^2")
   for _ in 0..100 { expect rank("E log E", "E log V + V", given) == :same }
 }
+
+test "bounds that bear on a size, but don't settle the answer, don't each double the search" {
+  given = assume("{numbered("n within y# + z#", 25, "; ")}; n within a + b; a within m; b within m")
+  expect rank("n log n", "m log m", given) == :grows_slower
+}
+
+test "long chains of joins and unions are followed" {
+  joins = assume(numbered("t# within t@ a#", 10, "; "))
+  product = "t0 {numbered("a#", 10, " ")}"
+  expect rank("t10 log t10", "{product} log({product})", joins) == :grows_slower
+  expect rank("t10 log t10", product, joins) == :incomparable
+
+  unions = assume(numbered("u# within u@ + a#", 10, "; "))
+  sorting_each = "u0 log u0 + {numbered("a# log a#", 10, " + ")}"
+  expect rank("u10 log u10", sorting_each, unions) == :grows_slower
+  expect rank("u10 log^2 u10", sorting_each, unions) == :incomparable
+}
