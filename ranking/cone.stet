@@ -22,7 +22,9 @@ pub fn inner_point(forms: [Vector], is_free: [Bool]) -> Vector {
   var sum = List.filled(forms.size + is_free.size, LogPolynomial(0))
   for row in 0..forms.size {
     if sum[row].is_zero() and tableau.find_rising(row) is some(column) {
-      for at, edit value in sum { value = value.plus(tableau.columns[column].values[at]) }
+      for at, step in tableau.columns[column].values {
+        if not step.is_zero() { sum[at] = sum[at].plus(step) }
+      }
     }
   }
 
@@ -77,12 +79,13 @@ fn Column.negate(edit self) {
 fn Tableau.pivot(edit self, row: Size, chosen: Size) {
   source = copy @columns[chosen].values
   pivot = source[row]
+  keeps_scale = pivot == @scale
   for index in 0..@columns.size {
     weight = copy @columns[index].values[row]
-    if index == chosen or (weight.is_zero() and pivot == @scale) { continue }
+    if index == chosen or (weight.is_zero() and keeps_scale) { continue }
 
     for at, edit value in @columns[index].values {
-      if value.is_zero() and source[at].is_zero() { continue }
+      if source[at].is_zero() and (value.is_zero() or keeps_scale) { continue }
       value = value.times(pivot).minus(source[at].times(weight)).over_factor(@scale)
     }
   }
