@@ -18,7 +18,7 @@ pub fn Cost.substitute(self, name: Name, amount: Amount, given: Assumptions = As
   var terms = Set<Term>()
   for product in @terms {
     growth = product.rate_of(name)
-    rest = product.without(name).times(amount.exponential(growth.at(exponential_level)))
+    rest = product.without(name).times(amount.exponential(growth.at(exponential_level), given))
     terms.add_all(order.passed_to(growth.without_exponential()).times(single(rest)).terms)
   }
 
@@ -36,7 +36,7 @@ fn Amount.order(self) -> Cost fails Refusal {
 }
 
 // Returns `2^(power * self)`.
-fn Amount.exponential(self, power: Exponent) -> Term fails Refusal {
+fn Amount.exponential(self, power: Exponent, given: Assumptions) -> Term fails Refusal {
   if power.is_zero() { return Term.constant() }
 
   match self {
@@ -47,9 +47,16 @@ fn Amount.exponential(self, power: Exponent) -> Term fails Refusal {
     :log(base, name) => {
       factor(name, power_level, power.times_log_of_two(base) else fail :irrational_product)
     }
-    :about(cost) if cost.is_within(constant()) => Term.constant()
+    :about(cost) if cost.is_constant_in_exponent(given) => Term.constant()
     :about(_) => fail :inexact_exponent
   }
+}
+
+// A cost that's O(1) by the order of the sizes alone, as `m / n` may be, has always been refused in
+// an exponent, and a bound that adds nothing mustn't change that. NOTES.md has the open question.
+fn Cost.is_constant_in_exponent(self, given: Assumptions) -> Bool {
+  @is_within(constant())
+    or (@is_within(constant(), given) and not @is_within(constant(), given.without_bounds()))
 }
 
 // Applies powers and logarithms to this cost, which has to be at least O(1).

@@ -122,6 +122,12 @@ pub fn points(given: Assumptions = Assumptions()) -> List<Point> {
     })
 }
 
+// Lists the mixes at which one formula is at most twice another.
+pub fn points_within(small: Str, large: Str) -> List<Point> {
+  (left, right) = (read_formula(small), read_formula(large))
+  points().filter(at => left.bits(at) <= right.bits(at) + 1.0)
+}
+
 // Expects the cost to be within a factor of 16 of what's measured, from above and below. At the
 // largest size, even log log n is 40. A right answer's constant can be larger, as it is for a
 // geometric series whose ratio is near 1, so the cases have to be ones where it isn't.

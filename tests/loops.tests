@@ -1,7 +1,10 @@
-import growth { Amount, Assumptions, Fraction, at_most, parse }
+import growth { Amount, Assumptions, Fraction, at_most, parse, within }
 
-import ./evaluating { Formula, Point, add, add_up, expect_tight, points, read_formula }
+import ./evaluating {
+  Formula, Point, add, add_up, expect_tight, points, points_within, read_formula,
+}
 import ./measuring { value_at, work_at }
+import ./stating { assume }
 
 fn sum(text: Str, last: Amount = :size("n")) -> Text { parse(text).sum_over("i", last).formula() }
 fn doubling(text: Str) -> Text { parse(text).sum_over_doubling("i", :size("n")).formula() }
@@ -143,4 +146,29 @@ test "sums of exponentials are tight" {
     each((:size("m"), "m"), (:sum("k", "m"), "k + m"), (:log(Fraction(2), "n"), "log n"))
 
   expect_counted(text, last, written)
+}
+
+test "a bound says whether a loop's end has to be rounded up to 1" {
+  last: Amount = :about(parse("n / p^2"))
+  expect parse("1").sum_over("i", last, assume("p^2 within n")).formula() == "n / p^2"
+  expect sum("1", last) == "1 + n / p^2"
+}
+
+test "a bound needn't hold for a loop's early steps" {
+  given = assume("m within i")
+  expect parse("1 + m / i").sum_over("i", :size("i"), given).formula() == "m log i + i"
+  expect parse("i + m").sum_over_doubling("i", :size("i"), given).formula() == "m log i + i"
+}
+
+test "a loop whose end is constant may double an exponent" {
+  expect parse("n 2^i").sum_over_doubling("i", :size("d"), assume("d within 1")).formula() == "n"
+}
+
+test "sums are tight wherever a bound holds" {
+  (small, large) = each(("m log n", "n"), ("n", "k m"), ("n", "k + m"), ("k", "1"))
+  (text, last) = (bodies[each(0..bodies.size)], each("n", "k + m"))
+
+  (body, end) = (read_formula(text), read_formula(last))
+  cost = parse(text).sum_over("i", :about(parse(last)), within(parse(small), parse(large)))
+  expect_tight(cost, points_within(small, large), at => count_steps(body, at, end.bits(at)))
 }

@@ -2,6 +2,7 @@ import growth { Assumptions, Fraction, Positive, Recurrence, at_most, parse }
 
 import ./evaluating { Point, add, add_up, expect_tight, points, read_formula }
 import ./measuring { value_at, work_at }
+import ./stating { assume }
 
 fn split(parts: Positive, divisor: Positive, work: Str) -> Recurrence {
   Recurrence { size: "n", parts, part_size: Fraction(1, divisor), work: parse(work) }
@@ -45,6 +46,11 @@ test "other sizes are paid for in every part" {
   // The small parts still cost m each, so `n + m` mustn't become `n` first.
   expect split(1, 2, "n + m").solve(at_most("m", "n")).formula() == "m log n + n"
   expect split(1, 2, "n^2 + m").solve(at_most("m", "n")).formula() == "n^2"
+}
+
+test "a bound is about the whole problem, and needn't hold for its parts" {
+  expect split(2, 2, "n + m").solve(assume("m within log n")).formula() == "n log n"
+  expect split(2, 2, "n + m").solve(assume("m within sqrt(n)")).formula() == "m n + n log n"
 }
 
 test "a recurrence with no meaning is refused" {

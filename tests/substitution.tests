@@ -1,6 +1,7 @@
-import growth { Amount, Assumptions, Fraction, at_most, parse }
+import growth { Amount, Assumptions, Fraction, at_most, parse, within }
 
-import ./evaluating { Point, expect_tight, points, read_formula }
+import ./evaluating { Point, expect_tight, points, points_within, read_formula }
+import ./stating { assume }
 
 fn with_n(text: Str, amount: Amount) -> Text { parse(text).substitute("n", amount).formula() }
 fn about(text: Str) -> Amount { :about(parse(text)) }
@@ -95,4 +96,33 @@ test "substituting an exact amount is like putting in its value, even in an expo
   )
 
   expect_same_values(text, amount, written)
+}
+
+test "a bound is about the sizes in the result" {
+  expect parse("n + m").substitute("n", about("k^2"), assume("m within n")).formula() == "k^2 + m"
+  expect parse("n + m").substitute("n", about("k^2"), assume("m within k")).formula() == "k^2"
+}
+
+test "an amount that bounds make constant goes into an exponential" {
+  cost = parse("k 2^i")
+  expect cost.substitute("i", about("d^2"), assume("d within 1")).formula() == "k"
+  expect cost.substitute("i", about("m / n"), assume("m within n")).formula() == "k"
+  expect cost.substitute("i", about("m"), assume("m within n")) fails :inexact_exponent
+}
+
+test "one that's constant by the order of the sizes stays refused, whatever bounds are added" {
+  given = assume(each("m <= n", "m <= n; m within n", "m <= n; x within y"))
+  expect parse("2^i").substitute("i", about("m / n"), given) fails :inexact_exponent
+}
+
+test "substituting is tight wherever a bound holds" {
+  (small, large) = each(("m", "n"), ("m^2", "n"), ("n", "k + m"), ("k m", "k + m"), ("m", "1"))
+  text = each("i + m", "n / m + i^2", "i^log_2(3) + k m")
+  amount = each("n / m", "k + m", "m n / k", "k / m", "k log k + n log m")
+
+  (before, value) = (read_formula(text), read_formula(amount))
+  cost = parse(text).substitute("i", about(amount), within(parse(small), parse(large)))
+  expect_tight(cost, points_within(small, large), at => {
+    before.bits(Point { ..at, i: max(value.bits(at), 0.0) })
+  })
 }
