@@ -9,11 +9,11 @@ import ./model {
   random_term,
 }
 
-fn random_order(edit rng: Rng, sizes: Size) -> List<(Int, Int)> {
+pub fn random_order(edit rng: Rng, sizes: Size) -> List<(Int, Int)> {
   List.filled_by(rng.below(2 * sizes - 1), _ => (rng.below(sizes), rng.below(sizes)))
 }
 
-fn assume(ordered: [(Int, Int)]) -> Assumptions {
+pub fn assume(ordered: [(Int, Int)]) -> Assumptions {
   var given = Assumptions()
   for (smaller, larger) in ordered { given = given.and_at_most(names[smaller], names[larger]) }
   given

@@ -101,12 +101,30 @@ pub fn Family.curves(self) -> List<Curve> {
   all
 }
 
+// Says that the sum of the `small` terms is within the sum of the `large` ones.
+pub data Bound { small: List<Term>, large: List<Term> }
+
+// Some constant makes a bound hold along the curves, unless a term leaves the whole sum behind.
+pub fn Bound.holds(self, picks: [Int], choices: [Curve]) -> Bool {
+  not @small.any(term => @large.all(rival => outgrows(term, rival, picks, choices)))
+}
+
 // In each of the `ordered` pairs, the first size never exceeds the second.
-pub fn can_escape(term: Term, rivals: [Term], ordered: [(Int, Int)], choices: [Curve]) -> Bool {
+pub fn can_escape(
+  term: Term,
+  rivals: [Term],
+  ordered: [(Int, Int)],
+  choices: [Curve],
+  bounds: [Bound] = [],
+) -> Bool {
   var picks = List.filled(term.size, 0)
   loop {
     is_allowed = ordered.all(((a, b)) => choices[picks[a]].order <= choices[picks[b]].order)
-    if is_allowed and rivals.all(rival => outgrows(term, rival, picks, choices)) { return true }
+    if is_allowed
+        and rivals.all(rival => outgrows(term, rival, picks, choices))
+        and bounds.all(bound => bound.holds(picks, choices)) {
+      return true
+    }
 
     next = picks.find_where(pick => pick < choices.size - 1) else return false
     picks[next] += 1
