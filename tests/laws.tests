@@ -2,26 +2,26 @@
 
 import growth { Assumptions, Cost, constant, parse }
 
-type Letter = k | m | n
+pub type Letter = k | m | n
 
-table Shape   | pattern: Str {
-  linear      | "#"
-  square      | "#^2"
-  root        | "sqrt(#)"
-  karatsuba   | "#^lg(3)"
-  log         | "log #"
-  log_log     | "log log #"
-  doubling    | "2^#"
-  tripling    | "3^#"
-  inverse     | "1 / #"
-  inverse_log | "1 / log #"
+pub table Shape | pattern: Str {
+  linear        | "#"
+  square        | "#^2"
+  root          | "sqrt(#)"
+  karatsuba     | "#^lg(3)"
+  log           | "log #"
+  log_log       | "log log #"
+  doubling      | "2^#"
+  tripling      | "3^#"
+  inverse       | "1 / #"
+  inverse_log   | "1 / log #"
 }
 
-type Factor { shape: Shape, letter: Letter }
-type Recipe = [[Factor?; 3]; 2]
+pub type Factor { shape: Shape, letter: Letter }
+pub type Recipe = [[Factor?; 3]; 2]
 type Pairs = [(Letter, Letter); 3]
 
-fn build(recipe: Recipe) -> Cost {
+pub fn build(recipe: Recipe) -> Cost {
   terms = recipe.map(factors => {
     factors
       .map(factor => factor.map(f => f.shape.pattern.replace("#", f.letter.name)) else "1")

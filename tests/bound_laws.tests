@@ -1,0 +1,88 @@
+// The laws that bounds obey, on generated costs and assumptions.
+
+import growth { Assumptions, Cost, constant, size }
+
+import ./laws { Letter, Recipe, build }
+
+type Statement = order(Letter, Letter) | bound(Recipe, Recipe)
+type Statements = [Statement; 3]
+
+fn assume(statements: [Statement]) -> Assumptions {
+  var given = Assumptions()
+  for statement in statements {
+    given = match statement {
+      :order(smaller, larger) => given.and_at_most(smaller.name, larger.name)
+      :bound(small, large) => given.and_within(build(small), build(large))
+    }
+  }
+
+  given
+}
+
+// Returns what each kind of call says about two costs.
+fn answers(a: Cost, b: Cost, given: Assumptions) -> List<Text> {
+  [
+    "{a.compare(b, given)}",
+    "{a.plus(b).simplified(given)}",
+    "{a.substitute("n", :about(b), given)}" catch refusal { "{refusal}" },
+    "{a.sum_over("n", :about(b), given)}" catch refusal { "{refusal}" },
+  ]
+}
+
+test "reordering or repeating assumptions changes no answer" (
+  stated: Statements,
+  costs: [Recipe; 2],
+) {
+  (a, b) = (build(costs[0]), build(costs[1]))
+  expect answers(a, b, assume(stated.reversed() + stated)) == answers(a, b, assume(stated))
+}
+
+test "adding a bound that follows changes no answer" (stated: Statements, costs: [Recipe; 4]) {
+  given = assume(stated)
+  [a, b, c, d] = costs.map(build) else panic("there are four")
+  large = if c.is_within(d, given) { d } else { c.plus(d).simplified(given) }
+  expect answers(a, b, given.and_within(c, large)) == answers(a, b, given)
+}
+
+test "a cost stays within another as assumptions are added" (
+  stated: [Statement; 4],
+  costs: [Recipe; 2],
+) {
+  (a, b) = (build(costs[0]), build(costs[1]))
+  verdicts = List.filled_by(5, count => a.is_within(b, assume(stated[..count])))
+  expect verdicts.is_sorted()
+}
+
+test "what follows from two bounds is found" (stated: Statement, costs: [Recipe; 4]) {
+  [a, b, c, d] = costs.map(build) else panic("there are four")
+  given = assume([stated]).and_within(a, b).and_within(c, d)
+  expect a.is_within(b, given) and c.is_within(d, given)
+  expect a.plus(c).is_within(b.plus(d), given)
+  expect a.times(c).is_within(b.times(d), given)
+  expect a.power(2, 3).is_within(b.power(2, 3), given)
+  expect a.is_within(d, given.and_within(b, c))
+
+  // The logarithm of a quotient is refused.
+  (small_log, large_log) = (a.log(), b.log()) catch _ { return }
+  expect small_log.is_within(large_log, given)
+}
+
+test "under bounds, no order of additions changes the printed form, and no growth is lost" (
+  stated: Statements,
+  costs: [Recipe; 3],
+) {
+  given = assume(stated)
+  [a, b, c] = costs.map(build) else panic("there are three")
+  sum = a.plus(b).plus(c)
+  simpler = sum.simplified(given)
+  expect "{c.plus(b).simplified(given).plus(a).simplified(given)}" == "{simpler}"
+  expect "{a.plus(c).simplified(given).plus(b).simplified(given)}" == "{simpler}"
+  expect simpler.plus(simpler).simplified(given) == simpler
+  expect simpler.compare(sum, given) == :same
+}
+
+test "no bounds on other sizes make a size constant, or equal to another" (stated: Statements) {
+  given = assume(stated)
+  expect size("x").compare(constant(), given) == :grows_faster
+  expect not size("x").is_within(size("n"), given)
+}
