@@ -105,6 +105,8 @@ pub fn at_most(smaller: Name, larger: Name) -> Assumptions {
     }
   }
 
+  claim result.has_no_bounds()
+
   Assumptions().and_at_most(smaller, larger)
 }
 

@@ -35,6 +35,13 @@ pub proof fn simplifying_keeps_the_rank(cost: Cost, given: Assumptions) {
   }
 }
 
+// Stating a bound never makes one size count as never exceeding another.
+pub proof fn a_bound_is_not_exact(given: Assumptions, small: Cost, large: Cost, a: Text, b: Text) {
+  claim if given.and_within(small, large) returns more {
+    more.is_at_most(a, b) == given.is_at_most(a, b)
+  }
+}
+
 spec fn has_fractional_exponents(cost: Cost) -> Bool {
   every product in cost.terms { has_fractions_only(product) }
 }

@@ -13,11 +13,17 @@ pub type Assumptions { ceilings: Map<Text, Set<Text>>, bounds: Map<Text, Set<Bou
 // ratios never all go to infinity together.
 pub data Bound { ratios: List<Term> }
 
+fn Bound.new(product: Term, large: Cost) -> Bound {
+  Bound { ratios: large.terms.map(rival => product.over(rival)) }
+}
+
 // Assumes nothing.
 pub fn Assumptions.new() -> Assumptions {
   claim every a: Text {
     every b: Text { result.is_at_most(a, b) == (a == b) }
   }
+
+  claim result.has_no_bounds()
 
   Assumptions { ceilings: Map(), bounds: Map() }
 }
@@ -31,6 +37,8 @@ pub fn Assumptions.and_at_most(take self, smaller: Name, larger: Name) -> Assump
         == (@is_at_most(a, b) or (@is_at_most(a, smaller) and @is_at_most(larger, b)))
     }
   }
+
+  claim identical(result.bounds, @bounds)
 
   var gained = Set.of([Text(larger)])
   if @ceilings.get(larger) is some(above) { gained.add_all(above) }
@@ -65,13 +73,36 @@ spec fn lists(ceilings: Map<Text, Set<Text>>, smaller: Text, larger: Text) -> Bo
 
 // Returns these assumptions, with one more: that `small` is O(`large`).
 pub fn Assumptions.and_within(take self, small: Cost, large: Cost) -> Assumptions {
+  // A bound never makes the order of two sizes exact, and none that was stated is lost.
+  claim identical(result.ceilings, @ceilings)
+  claim every size: Text {
+    every bound: Bound {
+      if files(@bounds, size, bound) { files(result.bounds, size, bound) }
+    }
+  }
+
+  // Each new one is a term of `small`, over the terms of `large`.
+  claim every size: Text {
+    every bound: Bound {
+      if files(result.bounds, size, bound) and not files(@bounds, size, bound) {
+        any product in small.terms { bound == Bound(product, large) }
+      }
+    }
+  }
+
   for product in small.terms {
-    bound = Bound { ratios: large.terms.map(rival => product.over(rival)) }
+    bound = Bound(product, large)
     for size in sizes_with_sign(bound.ratios, 1) { @bounds.get_or_insert(size, Set()).add(bound) }
   }
 
   self
 }
+
+spec fn files(bounds: Map<Text, Set<Bound>>, size: Text, bound: Bound) -> Bool {
+  bounds.get(size) is some(listed) and listed.has(bound)
+}
+
+pub spec fn Assumptions.has_no_bounds(self) -> Bool { @bounds.is_empty() }
 
 pub fn Assumptions.is_empty(self) -> Bool { @ceilings.is_empty() and @bounds.is_empty() }
 
@@ -95,6 +126,10 @@ internal fn Assumptions.may_bound(self, product: Term) -> Bool {
 // or is a ceiling of one that's needed. Any other size may as well be 1. That meets each bound
 // that's left out, since it has a ratio which no needed size raises.
 internal fn Assumptions.bounds_on(self, ratios: [Term]) -> List<Bound> {
+  claim every bound in result {
+    any size: Text { files(@bounds, size, bound) }
+  }
+
   if @bounds.is_empty() { return [] }
 
   var needed = Set<Text>(), found = Set<Bound>(), visited = 0

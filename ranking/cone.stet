@@ -22,8 +22,9 @@ pub fn inner_point(forms: [Vector], is_free: [Bool]) -> Vector {
   var sum = List.filled(forms.size + is_free.size, LogPolynomial(0))
   for row in 0..forms.size {
     if sum[row].is_zero() and tableau.find_rising(row) is some(column) {
-      for at, step in tableau.columns[column].values {
-        if not step.is_zero() { sum[at] = sum[at].plus(step) }
+      for at, edit value in sum {
+        step = tableau.columns[column].values[at]
+        if not step.is_zero() { value = value.plus(step) }
       }
     }
   }

@@ -31,12 +31,22 @@ import ./paths { Case, direction, diverges, grows, outgrows, pulls_ahead, stays_
 
 // Returns whether `small` is O(`large`).
 pub fn is_within(small: Term, large: Term, given: Assumptions) -> Bool {
-  if dominance.is_within(small, large, given) { return true }
+  // Bounds never undo a ranking, and without them, the order of the sizes decides.
+  claim if dominance.is_within(small, large, given) { result }
+  claim if given.has_no_bounds() { result == dominance.is_within(small, large, given) }
 
-  // That's the whole answer unless a bound bears on it.
+  // Where a bound bears on them, a term is only said to outgrow another if a path shows it.
+  claim if not result and bounds_bear_on(small, large, given) {
+    any path: List<Vector> { is_escape(path, small, Set.of([large]), given) }
+  }
+
+  dominance.is_within(small, large, given)
+    or (bounds_bear_on(small, large, given) and find_escape(small, Set.of([large]), given) is none)
+}
+
+fn bounds_bear_on(small: Term, large: Term, given: Assumptions) -> Bool {
   (given.may_bound(small) or given.may_bound(large))
     and not given.bounds_on([small.over(large)]).is_empty()
-    and find_escape(small, Set.of([large]), given) is none
 }
 
 // Returns whether the challenger is O(the sum of the rivals).

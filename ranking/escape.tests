@@ -1,3 +1,4 @@
+import ../growth { parse, within }
 import ../numbers/exponent { Exponent }
 import ../numbers/log_polynomial { LogPolynomial }
 import ../terms/rate { Rate }
@@ -53,4 +54,20 @@ test "a size has axes for its own levels, and for the first of any that never ex
 
   expect Axes(ratio, [ratio], given).all.map(axis => "{axis.size}{axis.level}").join(" ")
     == expected
+}
+
+// The axes are log u, log m and log n, since the challenger's come first.
+test "a path is only an escape if it keeps to the bounds" {
+  given = within(parse("u"), parse("m + n"))
+  (challenger, rivals) = (factor("u", 1), Set.of([factor("m", 1)]))
+  expect is_escape(path_of([[2, 1, 2]]), challenger, rivals, given)
+
+  expect not is_escape(path_of([[2, 1, 1]]), challenger, rivals, given)
+  expect not is_escape(path_of([[2, 1, 2], [1, 0, 0]]), challenger, rivals, given)
+  expect not is_escape(
+    path_of([[2, 1, 2]]),
+    challenger,
+    rivals,
+    given.and_within(parse("n"), parse("m")),
+  )
 }

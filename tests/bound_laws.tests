@@ -1,6 +1,6 @@
 // The laws that bounds obey, on generated costs and assumptions.
 
-import growth { Assumptions, Cost, constant, size }
+import growth { Assumptions, Cost, at_most, constant, parse, size, within }
 
 import ./laws { Letter, Recipe, build }
 
@@ -85,4 +85,13 @@ test "no bounds on other sizes make a size constant, or equal to another" (state
   given = assume(stated)
   expect size("x").compare(constant(), given) == :grows_faster
   expect not size("x").is_within(size("n"), given)
+}
+
+// The first is settled by moving growth between sizes, and the second by the search.
+test "that m never exceeds n says as much as that 2^m is within 2^n" (costs: [Recipe; 2]) {
+  (a, b) = (build(costs[0]), build(costs[1]))
+  ordered = at_most("k", "m").and_at_most("m", "n")
+  bounded = within(parse("2^k"), parse("2^m")).and_within(parse("2^m"), parse("2^n"))
+  expect a.compare(b, bounded) == a.compare(b, ordered)
+  expect a.plus(b).simplified(bounded) == a.plus(b).simplified(ordered)
 }
