@@ -4,7 +4,7 @@ Big-O costs in several sizes, for query planners and teaching tools written in S
 Add it to your program with `stet add PATH-TO-THIS-FOLDER local/growth`.
 
 ```stet
-import local/growth { Fraction, Recurrence, at_most, log, parse, size }
+import local/growth { Fraction, Recurrence, at_most, log, parse, size, within }
 
 fn main() {
   n = size("n")
@@ -17,6 +17,11 @@ fn main() {
   Console.print("{scanning.compare(sorting)}")  // incomparable
   Console.print("{scanning.compare(sorting, given)}")  // grows_slower
   Console.print("{scanning.simplified(given)}")  // O(n)
+
+  // A bound says that one cost is within another. A graph has O(V^2) edges.
+  graph = within(parse("E"), parse("V^2")).and_at_most("V", "E")
+  Console.print("{parse("E log E").compare(parse("E log V"), graph)}")  // same
+  Console.print("{parse("V^2 log V + V E").compare(parse("V^3"), graph)}")  // grows_slower
 
   Console.print("{sorting.substitute("n", :about(parse("k^2")))}")  // O(k^2 log k)
   Console.print("{parse("n / i").sum_over("i", :size("n"))}")  // O(n log n)
@@ -36,6 +41,7 @@ For a longer tour, run `stet build demo/main.stet -o tmp/demo && tmp/demo`.
 | Make a cost | `constant()`, `size("n")`, `log("n")`, `exponential(Fraction(3, 2), "n")`, `parse(text)` |
 | Combine costs | `a.plus(b)`, `a.times(b)`, `a.over(b)`, `a.power(2)`, `a.power(1, 2)`, `a.log()` |
 | Assume an order | `given = at_most("k", "m").and_at_most("m", "n")`, then `a.simplified(given)` |
+| Assume a bound | `given = within(a, b).and_within(c, d)`, where each side is a cost. The two kinds can be mixed |
 | Compare | `a.compare(b)` is `:grows_slower`, `:same`, `:grows_faster` or `:incomparable`. `a.is_within(b)` says whether a is O(b) |
 | Substitute | `a.substitute("n", amount)` |
 | Sum over a loop | `a.sum_over("i", amount)` for i = 1, 2, 3…, or `a.sum_over_doubling("i", amount)` for i = 1, 2, 4… |
@@ -44,7 +50,7 @@ For a longer tour, run `stet build demo/main.stet -o tmp/demo && tmp/demo`.
 
 Comparing, substituting, summing and solving take `given` as an optional last argument. Pass it there, rather than simplifying a loop's body or a recurrence's work first, since `m <= n` stops being true as n is split.
 
-An amount is `:size("m")`, `:sum("k", "m")`, `:log(Fraction(2), "m")` or `:about(cost)`. An exponential needs one of the first three, which are exact, since `2^(2 n)` isn't O(`2^n`).
+An amount is `:size("m")`, `:sum("k", "m")`, `:log(Fraction(2), "m")` or `:about(cost)`. An exponential needs one of the first three, which are exact, since `2^(2 n)` isn't O(`2^n`). `:about` only goes there if its cost is O(1), or bounds make it so and "never exceeds" alone doesn't.
 
 `compare` weighs whole sums, so it knows that `n log m` grows slower than `m + n log n`, and that `(m + n)^2` is the same as `m^2 + n^2`. `==` only says whether two costs have the same terms.
 
@@ -57,6 +63,42 @@ Some notation is refused, since it would otherwise be taken for a size:
 
 `log_` and one letter, of any alphabet, is a logarithm whose base is that size, as in `log_B n`, `log_B(m n)` or `log_B^2 n`. `log_B n` means `log n / log B + 1`, and prints as `O(1 + log n / log B)`. It's refused in an exponent, and wherever that sum would be refused, as in `n / log_B n` and `log log_B n`. The `e` of `log_e n` is a size too, so write `ln n` for the natural logarithm.
 
+## Bounds
+`within(a, b)` assumes that a is O(b). Either side may be any cost. Comparisons use all that follows, through chains, powers, products, sums and logarithms, and through sizes that neither cost mentions.
+
+A bound holds up to a constant factor that nobody knows, and `f` is only said to be O(`g`) if it is whatever those constants are. "Never exceeds" is exact, so it says more:
+
+| Given | `m^3` against `n^3` | `2^m` against `2^n` |
+|-|-|-|
+| `at_most("m", "n")` | `:grows_slower` | `:grows_slower` |
+| `within(size("m"), size("n"))`, which allows `m = 2 n` | `:grows_slower` | `:incomparable` |
+
+`log(n / m)` is refused, but two bounds give the quotient a name, whose logarithm can be used. A size is 1 or more, so they also say that `m` is within `n`.
+
+```stet
+(r, quotient) = (size("r"), parse("n / m"))
+named = within(r, quotient).and_within(quotient, r)
+Console.print("{parse("m log r").compare(parse("m log n"), named)}")  // grows_slower
+Console.print("{parse("log r + log m").compare(log("n"), named)}")  // same
+```
+
+- Simplifying drops a term when one other bounds it, and rewrites none. So given that `u` is within `m + n`, `u + m + n` ranks the same as `m + n`, but keeps its `u`.
+- No set of bounds is refused. They may make a size constant, as "`d` is within `1`" and "`n^2` is within `n`" do.
+- They're about the sizes in the result, and needn't hold for a loop's early steps or a recurrence's parts.
+
+A call only looks at the bounds that could hold back its costs' sizes, so you can state a whole schema once. Those that do bear on it cost time, which at worst is exponential in their number. These calls were timed in an optimized build, on one core:
+
+| Bounds | Call | Time |
+|-|-|-|
+| The graph above, with or without 100,000 bounds on other sizes | `E log E` against `E log V` | 0.1 ms |
+| 40 on other sizes | Simplifying a sum of 4,000 terms | 0.8 s, and 0.4 s with none |
+| A chain, `x0` within `x1` and so on | `x0 log x0` against the same in the last size | 4 ms for 20, 0.1 s for 100, 46 s for 1,000 |
+| Joins, `t1` within `t0 a1` and so on | `t log t` for the last, against the same in the tables' product | 2 ms for 3, 0.3 s for 20, 2 s for 40 |
+| The same | Simplifying a sum of 3 terms for each join | 0.1 s for 10, 1 s for 20 |
+| Unions, `u1` within `u0 + a1` and so on | `u log u` for the last, against sorting each table | 0.15 s for 10, 2 s for 20, 27 s for 40 |
+| Splits that rejoin: `x0` within `y1 + z1`, both of those within `x1`, and so on | `x0` against the last | 0.7 s for 8, 28 s for 12 |
+| Unions side by side: `u1` within `y1 + z1`, both of those within `n`, and so on | The product of the `u`'s against that power of `n` | 2.5 s for 8, and stopped after 70 s for 12 |
+
 ## Limits
 - A result that isn't a sum of products fails with a `Refusal`, as `1 / (m + n)` and `log(n / m)` do. So does a product of two irrational exponents. There's no `n!`, `n^k` or `2^(n^2)`.
 - The text can't settle whether `log_fanout`, `logn` or `nlogn` is meant as a name, so each is read as one, with no warning. `log_fanout n` is a product of two sizes. For a base with a longer name, write `(log n / log fanout + 1)`, and for the others, `log n` and `n log n`.
@@ -65,7 +107,7 @@ Some notation is refused, since it would otherwise be taken for a size:
 - `O` is also a valid name. `O (…)`, with a space, only means Big-O when it wraps the whole formula. If a `^` follows the parentheses, it's a product, with no warning, since costs such as `O (log n)^1.5` are printed that way. So `O (n)^2` is the size `O` times `n^2`, and `O n` is a product too.
 - A formula may nest 100 deep, and a number in it may have 5,000 digits. Calls can build a cost that's past those limits, and `parse` refuses its printed form.
 - A recurrence's work counts at least once, so where the split size is 1, its solution is only an upper bound.
-- A comparison never gives up. Comparing everyday costs takes microseconds. A sum of 400 terms in 20 sizes took a third of a second, but at worst the time is exponential in the number of sizes. Sums in 8 sizes with `log log` took 30 seconds. With bases such as `1.2738^k`, a different one in each factor, 4 sizes took half a second and 6 took two minutes. Products and whole powers of sums are multiplied out, so `(a + b + c)^1000` is huge. Put a time limit on formulas from strangers.
+- A comparison never gives up. Comparing everyday costs takes microseconds. A sum of 400 terms in 20 sizes took a third of a second, but at worst the time is exponential in the number of sizes. Sums in 8 sizes with `log log` took 30 seconds. With bases such as `1.2738^k`, a different one in each factor, 4 sizes took half a second and 6 took two minutes. Products and whole powers of sums are multiplied out, so `(a + b + c)^1000` is huge. Put a time limit on formulas and bounds from strangers.
 
 ## How far it's checked
 Every proof is about calls that return. None rules out a panic, or a search that never ends.
@@ -75,7 +117,8 @@ For all costs:
 - Adding a cost to itself gives an equal cost, and `a.plus(b)` equals `b.plus(a)`.
 - Adding or simplifying invents no term. It drops one just when the package's test of two terms says that another grows faster, or as fast and wins the tie-break.
 - `compare` says `:same` exactly when `is_within` holds both ways, which it does for equal costs. It says `:grows_faster` or `:grows_slower` exactly when it holds one way. Whether `is_within` is right is only proved in the case below.
-- One size is taken not to exceed another just when they're the same size, or a chain of stated assumptions says so.
+- One size is taken not to exceed another just when they're the same size, or a chain of `at_most` statements says so. A bound never changes that.
+- Stating a bound loses none that came before, and adds none but its own. Those that are picked for a comparison are among the ones that were stated.
 - Terms, their rates of growth and their exponents stay in the form that `==` relies on: their parts are sorted, and none is repeated or redundant.
 
 For costs with no assumptions, whose exponents are all fractions. That covers `n^1.5`, `2^(n/3)` and `log log n`, but not `3^n` or `n^log_2(3)`:
@@ -86,13 +129,15 @@ For costs with no assumptions, whose exponents are all fractions. That covers `n
 ### Checked on every call
 The package checks these itself, and would panic rather than give an answer that broke one. It's proved that no such answer is returned. That the checks never fail is only tested.
 - Each term that's dropped is bounded by one that's kept, going by the test of two terms. From that it's proved that a sum is never ranked below its parts, and that simplifying doesn't change a cost's rank.
-- When a term is within another only because of assumptions, there's a way to move its growth onto larger sizes that shows it.
-- When a term is said to outgrow a sum of several, there's a way for the sizes to grow that shows it. This check shares the search's description of the problem, and both this and the one above use the package's arithmetic on terms, which is only tested.
+- Where no bound is stated, and a term is within another only because of assumptions, there's a way to move its growth onto larger sizes that shows it.
+- When a term is said to outgrow a sum of several, or a single term where any bounds were picked, there's a way for the sizes to grow that shows it, and that keeps to the bounds that were picked. This check shares the search's description of the problem, and both this and the one above use the package's arithmetic on terms, which is only tested.
 - No two terms of a cost are printed alike. From that it's proved that equal costs are printed alike, however they were built.
 - Reducing a fraction leaves no remainder. From that it's proved that fractions are added, multiplied and divided exactly.
 
 ### Only tested
 - That costs which can't be ranked are never called `:same`, and that one said to be faster really is, if either has several terms, an irrational exponent or assumptions. The claims would allow a search that found every term to be within every sum.
+- That a cost which is said to be within another because of a bound really is, and so that a term which a bound drops is covered. Also that every bound which matters is picked. The model below tries the first in up to six sizes and the second in up to five, some of them constant.
+- That reordering or repeating assumptions, or adding a bound that follows, changes no answer, and that a cost stays within another as assumptions are added.
 - That the textbook's rule and the checks above agree with real growth, and that the searches miss nothing. So it's only tested that a sum bounds a term when none of its own terms does, and that assumptions don't bound one term by another when the package says so. An independent model tries concrete ways for the sizes to grow, with fractions, `log_2(3)`, exponentials and `log log`. ranking/escape.stet gives the argument for why its search misses none.
 - That fractions are in lowest terms, that a logarithm's base has one spelling, and all arithmetic on irrational exponents.
 - That the grouping of additions doesn't matter when an exponent is irrational, or under assumptions.

@@ -6,6 +6,7 @@ fn main() {
   show_loops()
   show_recurrences()
   show_plans()
+  show_graphs()
 }
 
 fn show_loops() {
@@ -46,6 +47,16 @@ fn show_plans() {
   show("Hash against merge", hash.compare(merge).name)
   show("Hash against index", hash.compare(index).name)
   show("Hash against index, if n <= m", hash.compare(index, at_most("n", "m")).name)
+}
+
+fn show_graphs() {
+  given = at_most("V", "E").and_within(size("E"), parse("V^2"))
+  (kruskal, prim) = (parse("E log E"), parse("E log V"))
+  (johnson, floyd_warshall) = (parse("V^2 log V + V E"), parse("V^3"))
+
+  Console.print("\nGraphs, where V <= E and E is within V^2")
+  show("Kruskal against Prim", kruskal.compare(prim, given).name)
+  show("Johnson against Floyd-Warshall", johnson.compare(floyd_warshall, given).name)
 }
 
 fn show(title: Str, answer: Str) { Console.print("  {title.pad_end(34)}{answer}") }
