@@ -1,7 +1,7 @@
 # Notes
 
 ## Open questions
-- May `about(m / n)` go into an exponential when `m` never exceeds `n`? It's O(1) then, but it has always been refused, and the ticket on bounds keeps every answer where no bound is stated. By rule 13 it then has to stay refused when bounds are added. So it's accepted given only that `m` is within `n`, and refused given the stronger "never exceeds". Accepting both would be simpler, and would only turn refusals into answers.
+- Should every subtracted term be left out, even where that gives a wrong cost? The ticket on minus signs makes no exception, but rules 1 and 5 outrank it. Leaving the term out of `n - m` or `n - n^2` would drop one that nothing bounds, and `(n + 1)^2 - n^2` would be said to grow faster than `n`. So those stay refused. Reading them anyway would mean giving up both rules for text.
 
 ## Rules that must always hold
 1. A term is dropped only when another provably grows at least as fast.
@@ -18,6 +18,8 @@
 12. One cost is said to be within another only if it is for all sizes that meet the assumptions, whatever the constants in the bounds are. The rules above hold under bounds too.
 13. Stating assumptions in another order, repeating one, or adding a bound that already follows never changes an answer or a printed form.
 14. If one cost is within another under some assumptions, it still is when more are added.
+15. A formula that was read before terms could be subtracted is still read as the same cost.
+16. Whether an amount may go into an exponential depends on what follows from the assumptions, and not on which kind they are.
 
 ## Other rules
 - `f` is O(`g`) if one constant times `g` bounds `f` for all sizes of 1 or more that meet the stated assumptions. Sizes vary independently, and a logarithm is never less than 1.
@@ -29,11 +31,14 @@
 - A term isn't dropped when only several others together bound it. So `m^2 + m n + n^2` keeps `m n`, though it's ranked the same as `m^2 + n^2`.
 - One cost grows slower than another if it's O(the other) and not the reverse. So given `m <= n`, `m` grows slower than `n`, though they may be equal.
 - A comparison never gives up. It runs until it has an answer, however long that takes.
-- There's no zero cost and no subtraction. A cost may shrink, as `1 / n` does.
+- There's no zero cost, and no call subtracts costs. A cost may shrink, as `1 / n` does.
+- When a formula is read, a term that follows a minus sign is left out, in any sum. In an exponent or an exponential's base, a minus sign is exact.
+- That's refused, at the minus sign, unless the rest is sure to be the count's order once all its sizes are large. With the count multiplied out, each subtracted term has to grow slower than one that's kept, or be the same term with a smaller constant factor. So `m n - m` and `2 n - n` are read, and `n - n` and `m^2 + n^2 - m n` aren't.
+- A sum that starts with a minus sign is refused, and so is a negative factor, even in a term that's left out. The `-1` of `n + -1` counts as one.
 - An amount is rounded up to 1, so a loop up to `n / p` costs `n / p + 1` unless it follows from the assumptions that `p` is within `n`.
 - Terms are printed fastest first, as if all sizes were equal. A tie goes to the term that's faster in the first size by name.
 - If assumptions make two terms grow equally fast, the same tie-break says which one is kept. No term is rewritten, so given that `d` is within `1`, `d n` stays `d n`.
-- `about(cost)` may go into an exponential if the cost is O(1), or if bounds make it so and "never exceeds" alone doesn't.
+- `about(cost)` may go into an exponential if the cost is O(1) under the assumptions.
 - A fractional power of a sum is taken term by term, so `sqrt(m + n)` is `sqrt(m) + sqrt(n)`. So is a whole power that's too large for an Int.
 - A recurrence splits one size. The others are the same in every part, and its base case can't mention the one that's split.
 - A recurrence's work counts at least once, as in the textbook. So `T(n) = 2 T(n/2) + m` with `T(1) = 1` is solved as `m n`, though at n = 1 it's just 1.
