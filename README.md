@@ -50,7 +50,7 @@ For a longer tour, run `stet build demo/main.stet -o tmp/demo && tmp/demo`.
 
 Comparing, substituting, summing and solving take `given` as an optional last argument. Pass it there, rather than simplifying a loop's body or a recurrence's work first, since `m <= n` stops being true as n is split.
 
-An amount is `:size("m")`, `:sum("k", "m")`, `:log(Fraction(2), "m")` or `:about(cost)`. An exponential needs one of the first three, which are exact, since `2^(2 n)` isn't O(`2^n`). `:about` only goes there if its cost is O(1), or bounds make it so and "never exceeds" alone doesn't.
+An amount is `:size("m")`, `:sum("k", "m")`, `:log(Fraction(2), "m")` or `:about(cost)`. An exponential needs one of the first three, which are exact, since `2^(2 n)` isn't O(`2^n`). `:about` only goes there if its cost is O(1) under the assumptions, as `m / n` is if `m` never exceeds `n`, or is within it.
 
 `compare` weighs whole sums, so it knows that `n log m` grows slower than `m + n log n`, and that `(m + n)^2` is the same as `m^2 + n^2`. `==` only says whether two costs have the same terms.
 

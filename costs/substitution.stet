@@ -47,16 +47,9 @@ fn Amount.exponential(self, power: Exponent, given: Assumptions) -> Term fails R
     :log(base, name) => {
       factor(name, power_level, power.times_log_of_two(base) else fail :irrational_product)
     }
-    :about(cost) if cost.is_constant_in_exponent(given) => Term.constant()
+    :about(cost) if cost.is_within(constant(), given) => Term.constant()
     :about(_) => fail :inexact_exponent
   }
-}
-
-// A cost that's O(1) by the order of the sizes alone, as `m / n` may be, has always been refused in
-// an exponent, and a bound that adds nothing mustn't change that. NOTES.md has the open question.
-fn Cost.is_constant_in_exponent(self, given: Assumptions) -> Bool {
-  @is_within(constant())
-    or (@is_within(constant(), given) and not @is_within(constant(), given.without_bounds()))
 }
 
 // Applies powers and logarithms to this cost, which has to be at least O(1).

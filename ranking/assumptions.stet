@@ -106,11 +106,6 @@ pub spec fn Assumptions.has_no_bounds(self) -> Bool { @bounds.is_empty() }
 
 pub fn Assumptions.is_empty(self) -> Bool { @ceilings.is_empty() and @bounds.is_empty() }
 
-// Keeps just the statements that one size never exceeds another.
-pub fn Assumptions.without_bounds(self) -> Assumptions {
-  Assumptions { ceilings: @ceilings, bounds: Map() }
-}
-
 internal fn Assumptions.has_order(self) -> Bool { not @ceilings.is_empty() }
 
 // Returns false if no bound can bear on how the term's sizes grow. It's quicker than `bounds_on`.

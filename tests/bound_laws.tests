@@ -2,7 +2,7 @@
 
 import growth { Assumptions, Cost, at_most, constant, parse, size, within }
 
-import ./laws { Letter, Recipe, build }
+import ./laws { Factor, Letter, Recipe, build }
 
 type Statement = order(Letter, Letter) | bound(Recipe, Recipe)
 type Statements = [Statement; 3]
@@ -95,3 +95,24 @@ test "that m never exceeds n says as much as that 2^m is within 2^n" (costs: [Re
   expect a.compare(b, bounded) == a.compare(b, ordered)
   expect a.plus(b).simplified(bounded) == a.plus(b).simplified(ordered)
 }
+
+test "an amount goes into an exponential just when it's O(1), however that's stated" (
+  stated: Statements,
+  recipe: Recipe,
+) {
+  rewritten = stated.map(statement => {
+    :order(smaller, larger) = statement else return statement
+    Statement.bound(doubling(smaller), doubling(larger))
+  })
+
+  (cost, amount) = (parse("2^x"), build(recipe).over(size("n")))
+  for given in [assume(stated), assume(rewritten)] {
+    if amount.is_within(constant(), assume(stated)) {
+      expect cost.substitute("x", :about(amount), given) == constant()
+    } else {
+      expect cost.substitute("x", :about(amount), given) fails :inexact_exponent
+    }
+  }
+}
+
+fn doubling(letter: Letter) -> Recipe { [[Factor { shape: :doubling, letter }, none, none]; 2] }

@@ -17,7 +17,7 @@ pub table Shape | pattern: Str {
   inverse_log   | "1 / log #"
 }
 
-pub type Factor { shape: Shape, letter: Letter }
+pub data Factor { shape: Shape, letter: Letter }
 pub type Recipe = [[Factor?; 3]; 2]
 type Pairs = [(Letter, Letter); 3]
 

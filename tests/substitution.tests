@@ -110,9 +110,25 @@ test "an amount that bounds make constant goes into an exponential" {
   expect cost.substitute("i", about("m"), assume("m within n")) fails :inexact_exponent
 }
 
-test "one that's constant by the order of the sizes stays refused, whatever bounds are added" {
-  given = assume(each("m <= n", "m <= n; m within n", "m <= n; x within y"))
-  expect parse("2^i").substitute("i", about("m / n"), given) fails :inexact_exponent
+test "it doesn't matter which kind of assumption makes the amount constant" {
+  given = assume(
+    each("m <= n", "m within n", "m <= n; m within n", "m <= n; x within y", "m <= p; p within n")
+  )
+
+  expect "{parse("k 2^x").substitute("x", about("m / n"), given)}" == "O(k)"
+  expect "{parse("k 2^x").sum_over("x", about("m / n"), given)}" == "O(k)"
+  expect "{parse("k 2^x").sum_over_doubling("x", about("m / n"), given)}" == "O(k)"
+}
+
+test "an amount that can still grow stays out of an exponential" {
+  cost = parse("k 2^x")
+  expect cost.substitute("x", about("m / n")) fails :inexact_exponent
+  expect cost.substitute("x", about("n / m"), at_most("m", "n")) fails :inexact_exponent
+}
+
+test "an amount that the order of the sizes makes constant is tight in an exponential" {
+  amount = each("m / n", "k m / n^2", "log k / log n + 1")
+  expect_same_values("k 2^i + m / 3^i", about(amount), amount, assume("k <= m; m <= n"))
 }
 
 test "substituting is tight wherever a bound holds" {
