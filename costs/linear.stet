@@ -23,17 +23,17 @@ pub fn evaluate(formula: Formula) -> Linear? {
       for part in parts { product = try product.times(try evaluate(part)) }
       product
     }
-    :negated(inner) => (try evaluate(inner)).scaled(Exponent(-1))
+    :subtracted(inner) | :negated(inner) => (try evaluate(inner)).scaled(Exponent(-1))
     :inverse(inner) => {
       divisor = try (try evaluate(inner)).to_rational()
       if divisor.is_zero() { return none }
       Linear { constant: Exponent.from_rational(Rational(1).over(divisor)) }
     }
-    :log(base, inner) => {
+    :log(:number(base), inner) => {
       number = try (try evaluate(inner)).to_fraction()
-      Linear { constant: Exponent.log(try fraction_of(try base), number) }
+      Linear { constant: Exponent.log(try fraction_of(base), number) }
     }
-    :power(_, _) => none
+    :log(_, _) | :power(_, _) => none
   }
 }
 

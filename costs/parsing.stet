@@ -32,7 +32,7 @@ fn cost_of(formula: Formula, source: scan.Scanner) -> Cost fails ParseError {
         product
       }
       // A difference depends on the constants that a cost leaves out.
-      :negated(_) => fail source.error_at(formula.at, "a cost can't be subtracted")
+      :subtracted(_) | :negated(_) => fail source.error_at(formula.at, "a cost can't be subtracted")
       :inverse(inner) => cost_of(inner, source).power(-1)
       :power(base, power) => {
         value = linear.evaluate(power) else fail source.error_at(power.at, bad_exponent)

@@ -9,28 +9,34 @@ import ../terms/names { is_log, is_name, is_run_of_logs, is_word_char, log_base_
 // `at` is where the formula starts in the text, for errors.
 pub data Formula { at: Size, shape: Shape }
 
+// `subtracted` is a term of a sum, and starts at its minus sign. `negated` is any other minus sign,
+// as in `-n` or `n * -1`.
 pub type Shape =
   | number(Rational)
   | size(Text)
   | sum(List<Formula>)
   | product(List<Formula>)
+  | subtracted(Formula)
   | negated(Formula)
   | inverse(Formula)
   | power(Formula, Formula)
-  | log(Rational?, Formula)
+  | log(FixedBase, Formula)
+
+// The base of `lg` or `log_3`, of `ln`, or of a plain `log`.
+pub type FixedBase = number(Rational) | natural | unstated
 
 fn Formula.is_constant(self) -> Bool {
   match @shape {
     :number(_) => true
     :size(_) => false
     :sum(parts) | :product(parts) => parts.all(part => part.is_constant())
-    :negated(inner) | :inverse(inner) | :log(_, inner) => inner.is_constant()
+    :subtracted(inner) | :negated(inner) | :inverse(inner) | :log(_, inner) => inner.is_constant()
     :power(base, power) => base.is_constant() and power.is_constant()
   }
 }
 
-// A logarithm's base as it's written. A fixed base is none for `log` and `ln`.
-type Base = fixed(Rational?) | size(Text)
+// A logarithm's base as it's written.
+type Base = fixed(FixedBase) | size(Text)
 
 const digits = ascii_set("0123456789")
 const missing_base = "expected a base right after the underscore"
@@ -61,8 +67,12 @@ fn read_wrapped(edit input: Scanner) -> Formula? {
 fn read_sum(edit input: Scanner) -> Formula {
   var parts = List.filled(1, read_product(edit input))
   loop {
-    if input.eat_token("+") or input.skip_to_token() == '-' {
+    if input.eat_token("+") {
       parts.push(read_product(edit input))
+    } else if input.skip_to_token() == '-' {
+      at = input.offset()
+      input.expect_token("-")
+      parts.push(Formula { at, shape: :subtracted(read_product(edit input)) })
     } else {
       return if parts is [only] { only } else { Formula { at: parts[0].at, shape: :sum(parts) } }
     }
@@ -171,7 +181,7 @@ fn read_group(edit input: Scanner) -> Formula {
 fn read_log(edit input: Scanner, word: Str) -> Formula {
   at = input.offset()
   base = read_log_base(edit input, word)
-  if base is :fixed(some(value)) and value.compare(Rational(1)) <= 0 {
+  if base is :fixed(:number(value)) and value.compare(Rational(1)) <= 0 {
     fail input.error_at(at, "a logarithm's base has to be over 1")
   }
 
@@ -186,10 +196,10 @@ fn read_log(edit input: Scanner, word: Str) -> Formula {
 // have no exact value, so it's refused in an exponent.
 fn logarithm(at: Size, base: Base, take argument: Formula) -> Formula {
   match base {
-    :fixed(number) => Formula { at, shape: :log(number, argument) }
+    :fixed(fixed) => Formula { at, shape: :log(fixed, argument) }
     :size(name) => {
-      above = Formula { at, shape: :log(none, argument) }
-      below = Formula { at, shape: :log(none, Formula { at, shape: :size(name) }) }
+      above = Formula { at, shape: :log(:unstated, argument) }
+      below = Formula { at, shape: :log(:unstated, Formula { at, shape: :size(name) }) }
       quotient = Formula { at, shape: :product([above, Formula { at, shape: :inverse(below) }]) }
       Formula { at, shape: :sum([quotient, Formula { at, shape: :number(Rational(1)) }]) }
     }
@@ -203,21 +213,24 @@ fn read_log_base(edit input: Scanner, word: Str) -> Base {
   :size(name)
 }
 
-// Reads a logarithm's name, and returns its base if that's given and is a fraction.
-fn read_fixed_base(edit input: Scanner) -> Rational? {
-  if input.eat("ln") { return none }
-  if input.eat("lg") { return Rational(2) }
+// Reads a logarithm's name, and returns its base.
+fn read_fixed_base(edit input: Scanner) -> FixedBase {
+  if input.eat("ln") { return :natural }
+  if input.eat("lg") { return :number(Rational(2)) }
   input.expect_token("log")
-  if not input.eat("_") { return read_number(edit input) }
+  if not input.eat("_") {
+    return :number(read_number(edit input) else return :unstated)
+  }
+
   if not input.eat("(") {
     // `log_ B n` would be read as `log(B) n`.
-    return read_number(edit input) else fail input.error(missing_base)
+    return :number(read_number(edit input) else fail input.error(missing_base))
   }
 
   numerator = read_number(edit input) else fail input.error("expected a number")
   denominator = if input.eat("/") { read_number(edit input) } else { Rational(1) }
   input.expect_token(")")
-  if denominator is some(value) and not value.is_zero() { return numerator.over(value) }
+  if denominator is some(value) and not value.is_zero() { return :number(numerator.over(value)) }
   fail input.error("a logarithm's base has to be a fraction")
 }
 

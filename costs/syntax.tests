@@ -4,10 +4,13 @@ fn outline(formula: Formula) -> Text {
     :size(name) => name
     :sum(parts) => "(+ {parts.map(outline).join(" ")})"
     :product(parts) => "(* {parts.map(outline).join(" ")})"
+    :subtracted(inner) => "(minus {outline(inner)})"
     :negated(inner) => "(- {outline(inner)})"
     :inverse(inner) => "(/ {outline(inner)})"
     :power(base, power) => "(^ {outline(base)} {outline(power)})"
-    :log(base, inner) => "(log{base.map(fraction) else ""} {outline(inner)})"
+    :log(:number(base), inner) => "(log{fraction(base)} {outline(inner)})"
+    :log(:natural, inner) => "(ln {outline(inner)})"
+    :log(:unstated, inner) => "(log {outline(inner)})"
   }
 }
 
@@ -20,16 +23,23 @@ fn tree(text: Str) -> Text {
 }
 
 test "operators bind as they do on paper" {
-  expect tree("O(a + 2b^2 c / d - 1.50)") == "(+ a (* 2 (^ b 2) c (/ d)) (- 3/2))"
+  expect tree("O(a + 2b^2 c / d - 1.50)") == "(+ a (* 2 (^ b 2) c (/ d)) (minus 3/2))"
   expect tree("a^b^-c") == "(^ a (^ b (- c)))"
   expect tree("a / b * c") == "(* a (/ b) c)"
   expect tree(" (a + b)(α) ") == "(* (+ a b) α)"
 }
 
+test "a minus sign between terms takes the whole term, and any other takes one factor" {
+  expect tree(each("a - 2 b / c", "a-2b/c")) == "(+ a (minus (* 2 b (/ c))))"
+  expect tree(each("a + -2 b", "a + (-2) b")) == "(+ a (* (- 2) b))"
+  expect tree("-a - -b") == "(+ (- a) (minus (- b)))"
+}
+
 test "a function takes one factor, or what's in parentheses" {
   expect tree("log m log log n") == "(* (log m) (log (log n)))"
   expect tree("log n^2") == "(log (^ n 2))"
-  expect tree(each("log^2 n", "log(n)^2", "(ln n)^2")) == "(^ (log n) 2)"
+  expect tree(each("log^2 n", "log(n)^2", "(log n)^2")) == "(^ (log n) 2)"
+  expect tree("(ln n)^2") == "(^ (ln n) 2)"
   expect tree(each("lg n", "log2 n", "log_2(n)", "log_(4/2) n")) == "(log2 n)"
   expect tree("sqrt n logins") == "(* (^ n 1/2) logins)"
 }
