@@ -5,13 +5,19 @@
 
 pub module
 
-part costs/laws, costs/loops, costs/parsing, costs/recurrences, costs/substitution
+part costs/laws
+part costs/loops
+part costs/parsing
+part costs/recurrences
+part costs/substitution
+part costs/subtraction
 
 import scan
 
 import ./costs/linear
 import ./costs/syntax { Formula }
 import ./numbers/exponent { Exponent }
+import ./numbers/interval { Interval }
 import ./numbers/primes
 import ./ranking/assumptions
 import ./ranking/escape

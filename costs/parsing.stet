@@ -5,16 +5,20 @@ part of growth
 // Has a `message`, and the `offset`, `line` and `column` of the problem.
 pub type ParseError = scan.ParseError
 
-// Reads a cost such as `n^2 log n + 2^k`, with or without `O( )` around it.
+// Reads a cost such as `n^2 log n + 2^k`, with or without `O( )` around it. A subtracted term is
+// left out, as in `n (n - 1) / 2`. That's refused if it could change the order, as in `n - m`.
 pub fn parse(text: Str) -> Cost fails ParseError {
   source = scan.new(text)
   formula = syntax.parse(text) catch TooDeep(_) {
     fail source.error("a formula can't be nested over 100 deep")
   }
 
-  cost_of(formula, source)
+  cost = cost_of(formula, source)
+  if formula.subtracts() { check_subtractions(formula, cost, source) }
+  cost
 }
 
+// Leaves out the subtracted terms, and doesn't check that it may.
 fn cost_of(formula: Formula, source: scan.Scanner) -> Cost fails ParseError {
   {
     match formula.shape {
@@ -23,7 +27,10 @@ fn cost_of(formula: Formula, source: scan.Scanner) -> Cost fails ParseError {
       :size(name) => size(name)
       :sum(parts) => {
         var terms = Set<Term>()
-        for part in parts { terms.add_all(cost_of(part, source).terms) }
+        for part in parts {
+          if part.shape is not :subtracted(_) { terms.add_all(cost_of(part, source).terms) }
+        }
+
         total(terms)
       }
       :product(parts) => {
@@ -31,11 +38,10 @@ fn cost_of(formula: Formula, source: scan.Scanner) -> Cost fails ParseError {
         for part in parts { product = product.times(cost_of(part, source)) }
         product
       }
-      // A difference depends on the constants that a cost leaves out.
-      :subtracted(_) | :negated(_) => fail source.error_at(formula.at, "a cost can't be subtracted")
+      :subtracted(_) | :negated(_) => fail source.error_at(formula.at, bad_subtraction)
       :inverse(inner) => cost_of(inner, source).power(-1)
       :power(base, power) => {
-        value = linear.evaluate(power) else fail source.error_at(power.at, bad_exponent)
+        value = exponent_of(power, source)
         if value.multiples.is_empty() {
           cost_of(base, source).raised(value.constant)
         } else {
@@ -47,6 +53,10 @@ fn cost_of(formula: Formula, source: scan.Scanner) -> Cost fails ParseError {
   } catch Refusal(refusal) {
     fail source.error_at(formula.at, "{refusal}")
   }
+}
+
+fn exponent_of(power: Formula, source: scan.Scanner) -> linear.Linear fails ParseError {
+  linear.evaluate(power) else fail source.error_at(power.at, bad_exponent)
 }
 
 const bad_exponent = "expected an exponent such as 2, (1/3), log_2(7), n or (n/2 + k)"

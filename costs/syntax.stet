@@ -35,6 +35,17 @@ fn Formula.is_constant(self) -> Bool {
   }
 }
 
+// Returns whether a term is subtracted, other than in an exponent or an exponential's base.
+pub fn Formula.subtracts(self) -> Bool {
+  match @shape {
+    :number(_) | :size(_) => false
+    :subtracted(_) => true
+    :sum(parts) | :product(parts) => parts.any(part => part.subtracts())
+    :negated(inner) | :inverse(inner) | :log(_, inner) => inner.subtracts()
+    :power(base, power) => power.is_constant() and base.subtracts()
+  }
+}
+
 // A logarithm's base as it's written.
 type Base = fixed(FixedBase) | size(Text)
 
