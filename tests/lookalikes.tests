@@ -6,6 +6,7 @@ import growth { Name, parse, size }
 const places = [
   "#", "k #", "# k", "k*#", "k + #", "# + k", "k / #", "# / k", "(#)", "O(#)", "O (#)", "k\n#",
   "sqrt(#)", "log(#)", "log_B(k #)", "2^#", "2^-#", "2^(k + #)", "lg^#(4)", "(log k)^1.5 #",
+  "k - #",
 ]
 
 // Returns the printed cost, or where and why the text is refused.
