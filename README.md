@@ -11,6 +11,9 @@ fn main() {
   sorting = n.times(log("n")).plus(n)
   Console.print("{sorting}")  // O(n log n)
 
+  // A count can be pasted in with its minus signs.
+  Console.print("{parse("n (n - 1) / 2")}")  // O(n^2)
+
   // Sizes vary independently, unless you say that one never exceeds another.
   scanning = parse("3 m + n + 10")
   given = at_most("m", "n")
@@ -63,6 +66,23 @@ Some notation is refused, since it would otherwise be taken for a size:
 
 `log_` and one letter, of any alphabet, is a logarithm whose base is that size, as in `log_B n`, `log_B(m n)` or `log_B^2 n`. `log_B n` means `log n / log B + 1`, and prints as `O(1 + log n / log B)`. It's refused in an exponent, and wherever that sum would be refused, as in `n / log_B n` and `log log_B n`. The `e` of `log_e n` is a size too, so write `ln n` for the natural logarithm.
 
+## Minus signs
+`parse` leaves out a term that follows a minus sign, in any sum. It doesn't matter that a count is zero or negative while one of its sizes is small. In an exponent or an exponential's base, a minus sign is exact.
+
+| Count | Read as |
+|-|-|
+| `n lg n - n + 1` | `O(n log n)` |
+| `2^(n + 1) - n - 2` | `O(2^n)` |
+| `(m - 1) (n - 1)` | `O(m n)` |
+| `m / (n - 1)` | `O(m / n)` |
+| `n^2 - n (n - 1) / 2` | `O(n^2)` |
+| `2^(n - k)` | `O(2^n / 2^k)` |
+
+These are refused with "a cost can't be subtracted", at the minus sign:
+- A term that no kept term bounds, as in `n - m`, `n - n^2` or `m^2 + n^2 - m n`.
+- One that cancels a kept term, as in `n - n` or `(n + 1)^2 - n^2`, which is only `2 n + 1`. That includes `log_B n - 1`, which takes away the 1 of `log n / log B + 1`.
+- A sum that starts with a minus sign, and a negative factor, as in `-n + n^2`, `n * -1` or `n + -1`.
+
 ## Bounds
 `within(a, b)` assumes that a is O(b). Either side may be any cost. Comparisons use all that follows, through chains, powers, products, sums and logarithms, and through sizes that neither cost mentions.
 
@@ -106,6 +126,8 @@ A call only looks at the bounds that could hold back its costs' sizes, so you ca
 - Scientific notation with a space in it is read as having a size, so `1 e6` is O(`e6`) and `1e +6` is O(`e`). Digits in a name aren't a number, so `n2e6` and `log_2e6` are sizes too.
 - `O` is also a valid name. `O (…)`, with a space, only means Big-O when it wraps the whole formula. If a `^` follows the parentheses, it's a product, with no warning, since costs such as `O (log n)^1.5` are printed that way. So `O (n)^2` is the size `O` times `n^2`, and `O n` is a product too.
 - A formula may nest 100 deep, and a number in it may have 5,000 digits. Calls can build a cost that's past those limits, and `parse` refuses its printed form.
+- Where a subtracted term grows as fast as a kept one, the count is refused unless their constant factors show that some of it is left. Those are bounded with floats, so factors that agree to about 12 digits, or that a float can't hold, may be refused. A root or a logarithm of a sum in several sizes is bounded more loosely. A plain `log` has to leave some in bases 2, e and 10, so `lg n - log n` is refused.
+- A count with a minus sign takes about three times as long to read, and more under nested roots, logarithms or divisors. A sum of 4,000 sizes took 0.8 s, and one of 200 under 99 roots took 22 s.
 - A recurrence's work counts at least once, so where the split size is 1, its solution is only an upper bound.
 - A comparison never gives up. Comparing everyday costs takes microseconds. A sum of 400 terms in 20 sizes took a third of a second, but at worst the time is exponential in the number of sizes. Sums in 8 sizes with `log log` took 30 seconds. With bases such as `1.2738^k`, a different one in each factor, 4 sizes took half a second and 6 took two minutes. Products and whole powers of sums are multiplied out, so `(a + b + c)^1000` is huge. Put a time limit on formulas and bounds from strangers.
 
@@ -145,4 +167,6 @@ The package checks these itself, and would panic rather than give an answer that
 - That `loglog`, `1e6`, `O (n) + m` and their like are refused wherever they stand, and that other words and numbers are still read.
 - That `log_` and one letter is never a size, for every letter in Unicode, and is read or refused as its written-out cost is. Also that `2ⁿ` and `logₐ n` are refused, for every raised or lowered letter.
 - Substitutions, sums over loops and recurrences. They're compared with textbook answers, and with values and work that are counted numerically, in three sizes and under assumptions, by code that doesn't use the package's parser.
+- That a count with a minus sign is only read if leaving out its subtracted terms keeps its order, and is only refused for the reasons above. That's compared with exact polynomials in two sizes, and with the values of formulas that have roots, logarithms and exponentials.
+- That an amount goes into an exponential just when the assumptions make it O(1), whichever kind they are.
 - Products, powers, logarithms and parsing.
