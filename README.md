@@ -129,7 +129,7 @@ A call only looks at the bounds that could hold back its costs' sizes, so you ca
 - Where a subtracted term grows as fast as a kept one, the count is refused unless their constant factors show that some of it is left. Those are bounded with floats, so factors that agree to about 12 digits, or that a float can't hold, may be refused. A root or a logarithm of a sum in several sizes is bounded more loosely. A plain `log` has to leave some in bases 2, e and 10, so `lg n - log n` is refused.
 - A count with a minus sign takes about three times as long to read, and more under nested roots, logarithms or divisors. A sum of 4,000 sizes took 0.8 s, and one of 200 under 99 roots took 22 s.
 - A recurrence's work counts at least once, so where the split size is 1, its solution is only an upper bound.
-- A comparison never gives up. Comparing everyday costs takes microseconds. A sum of 400 terms in 20 sizes took a third of a second, but at worst the time is exponential in the number of sizes. Sums in 8 sizes with `log log` took 30 seconds. With bases such as `1.2738^k`, a different one in each factor, 4 sizes took half a second and 6 took two minutes. Products and whole powers of sums are multiplied out, so `(a + b + c)^1000` is huge. Put a time limit on formulas and bounds from strangers.
+- A comparison never gives up. Comparing everyday costs takes microseconds. A sum of 400 terms in 20 sizes took a third of a second, but at worst the time is exponential in the number of sizes. Sums in 8 sizes with `log log` took 30 seconds. With bases such as `1.2738^k`, a different one in each factor, 4 sizes took half a second and 6 took two minutes. Products and whole powers of sums are multiplied out, so `(a + b + c)^1000` is huge, and `(a - b - c)^1000` is as slow to refuse. Put a time limit on formulas and bounds from strangers.
 
 ## How far it's checked
 Every proof is about calls that return. None rules out a panic, or a search that never ends.
