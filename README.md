@@ -132,29 +132,33 @@ A call only looks at the bounds that could hold back its costs' sizes, so you ca
 - A comparison never gives up. Comparing everyday costs takes microseconds. A sum of 400 terms in 20 sizes took a third of a second, but at worst the time is exponential in the number of sizes. Sums in 8 sizes with `log log` took 30 seconds. With bases such as `1.2738^k`, a different one in each factor, 4 sizes took half a second and 6 took two minutes. Products and whole powers of sums are multiplied out, so `(a + b + c)^1000` is huge, and `(a - b - c)^1000` is as slow to refuse. Put a time limit on formulas and bounds from strangers.
 
 ## How far it's checked
-Every proof is about calls that return. None rules out a panic, or a search that never ends.
+Every proof is about calls that return. None rules out a panic, or a search that never ends. None covers reading text, so none covers the terms that `parse` leaves out after a minus sign.
+
+A *term* is one part of a sum, such as `n log n`. The *test of two terms* is how the package decides whether one grows at least as fast as another. Several rules below rely on it, and it's only proved right for fractional exponents with no assumptions.
 
 ### Proved
 For all costs:
 - Adding a cost to itself gives an equal cost, and `a.plus(b)` equals `b.plus(a)`.
-- Adding or simplifying invents no term. It drops one just when the package's test of two terms says that another grows faster, or as fast and wins the tie-break.
+- Adding or simplifying invents no term. It drops one just when the test of two terms says that another grows faster, or as fast and wins the tie-break.
 - `compare` says `:same` exactly when `is_within` holds both ways, which it does for equal costs. It says `:grows_faster` or `:grows_slower` exactly when it holds one way. Whether `is_within` is right is only proved in the case below.
 - One size is taken not to exceed another just when they're the same size, or a chain of `at_most` statements says so. A bound never changes that.
-- Stating a bound loses none that came before, and adds none but its own. Those that are picked for a comparison are among the ones that were stated.
-- Terms, their rates of growth and their exponents stay in the form that `==` relies on: their parts are sorted, and none is repeated or redundant.
+- Stating a bound loses none that came before, and a comparison only picks from the bounds that were recorded. That the new bound is recorded, and the right way round, is only tested.
+- A term's factors, and the parts of an exponent, are kept in order, with none repeated or redundant. `==` relies on that, and on each number having one spelling, which is only tested.
 
 For costs with no assumptions, whose exponents are all fractions. That covers `n^1.5`, `2^(n/3)` and `log log n`, but not `3^n` or `n^log_2(3)`:
-- The test of two terms is right by the textbook's rule, which terms/order.stet states: in each size, compare the exponents of `2^n`, `n`, `log n` and so on, and the first difference decides. So is `is_within`, when the bound is one term.
+- The test of two terms is right by the textbook's rule, which terms/order.stet states: in each size, compare the exponents of `2^n`, `n`, `log n` and so on, and the first difference decides. So is `a.is_within(b)`, when `b` is one term.
 - If the fractions are in lowest terms, then two terms that grow equally fast by that rule are `==`, and a sum keeps just the terms that no other is as fast as.
 - If they're in lowest terms, `(a + b) + c` equals `a + (b + c)`. So no order or grouping of additions changes the result.
 
 ### Checked on every call
 The package checks these itself, and would panic rather than give an answer that broke one. It's proved that no such answer is returned. That the checks never fail is only tested.
-- Each term that's dropped is bounded by one that's kept, going by the test of two terms. From that it's proved that a sum is never ranked below its parts, and that simplifying doesn't change a cost's rank.
-- Where no bound is stated, and a term is within another only because of assumptions, there's a way to move its growth onto larger sizes that shows it.
-- When a term is said to outgrow a sum of several, or a single term where any bounds were picked, there's a way for the sizes to grow that shows it, and that keeps to the bounds that were picked. This check shares the search's description of the problem, and both this and the one above use the package's arithmetic on terms, which is only tested.
+- Each term that adding or simplifying drops is bounded by one that's kept, going by the test of two terms. From that it's proved that a sum is never ranked below its parts, and that simplifying doesn't change a cost's rank.
+- When `at_most` puts one term within another, and no bound is stated, replacing sizes with larger ones shows it. Given `m <= n`, `m n` is at most `n n`.
+- When a term is said not to be within a sum, there's a way for the sizes to grow that shows it, and that keeps to the bounds picked for the comparison. If the sum is a single term, this is only checked when some bound was picked.
 - No two terms of a cost are printed alike. From that it's proved that equal costs are printed alike, however they were built.
 - Reducing a fraction leaves no remainder. From that it's proved that fractions are added, multiplied and divided exactly.
+
+The second and third checks use the package's own arithmetic on terms, and the third sets the problem up as the search does. Both of those are only tested, so a mistake there could pass the checks.
 
 ### Only tested
 - That costs which can't be ranked are never called `:same`, and that one said to be faster really is, if either has several terms, an irrational exponent or assumptions. The claims would allow a search that found every term to be within every sum.
@@ -167,6 +171,6 @@ The package checks these itself, and would panic rather than give an answer that
 - That `loglog`, `1e6`, `O (n) + m` and their like are refused wherever they stand, and that other words and numbers are still read.
 - That `log_` and one letter is never a size, for every letter in Unicode, and is read or refused as its written-out cost is. Also that `2ⁿ` and `logₐ n` are refused, for every raised or lowered letter.
 - Substitutions, sums over loops and recurrences. They're compared with textbook answers, and with values and work that are counted numerically, in three sizes and under assumptions, by code that doesn't use the package's parser.
-- That a count with a minus sign is only read if leaving out its subtracted terms keeps its order, and is only refused for the reasons above. That's compared with exact polynomials in two sizes, and with the values of formulas that have roots, logarithms and exponentials.
+- That a count with a minus sign is only read if leaving out its subtracted terms keeps its order once all its sizes are large, and is only refused for the reasons above. That's compared with exact polynomials in two sizes, and with the values of formulas that have roots, logarithms and exponentials.
 - That an amount goes into an exponential just when the assumptions make it O(1), whichever kind they are.
 - Products, powers, logarithms and parsing.
