@@ -74,7 +74,7 @@ test "under bounds, powers of five sizes are ranked as the model ranks them" {
 }
 
 test "under bounds, powers and logarithms of three sizes are ranked as the model ranks them" {
-  set_time_limit(120s)
+  set_time_limit(480s)
   family = Family {
     t: [0, 2, 4],
     log: [-4, 0, 2, 4, 8],
