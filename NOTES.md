@@ -1,14 +1,11 @@
 # Notes
 
-## Open questions
-- Should every subtracted term be left out, even where that gives a wrong cost? The ticket on minus signs makes no exception, but rules 1 and 5 outrank it. Leaving the term out of `n - m` or `n - n^2` would drop one that nothing bounds, and `(n + 1)^2 - n^2` would be said to grow faster than `n`. So those stay refused. Reading them anyway would mean giving up both rules for text.
-
 ## Rules that must always hold
 1. A term is dropped only when another provably grows at least as fast.
 2. Adding a cost to itself changes nothing.
 3. The order of addition never affects the printed form.
 4. Costs that can't be ranked are never reported as equal.
-5. A cost is said to grow faster only if it does, however close the two are.
+5. A cost is said to grow faster only if it does, however close the two are. A count with a minus sign stands for its order once all its sizes are large, and this rule is about that cost.
 6. A substitution, a loop's sum or a recurrence's solution is right to within a constant factor, from above and below, or else it's refused. Where a recurrence's split size is 1, its solution only has to be an upper bound.
 7. A logarithm whose base is a one-letter size is read as that logarithm or refused, and never taken for a size.
 8. Every printed cost within the parser's limits reads back as the same cost. Past them it's refused, and never read as another cost.
@@ -33,7 +30,7 @@
 - A comparison never gives up. It runs until it has an answer, however long that takes.
 - There's no zero cost, and no call subtracts costs. A cost may shrink, as `1 / n` does.
 - When a formula is read, a term that follows a minus sign is left out, in any sum. In an exponent or an exponential's base, a minus sign is exact.
-- That's refused, at the minus sign, unless the rest is sure to be the count's order once all its sizes are large. With the count multiplied out, each subtracted term has to grow slower than one that's kept, or be the same term with a smaller constant factor. So `m n - m` and `2 n - n` are read, and `n - n` and `m^2 + n^2 - m n` aren't.
+- That's refused, at the minus sign, unless the rest is sure to be the count's order once all its sizes are large. With the count multiplied out, each subtracted term has to grow slower than one that's kept, or be the same term with a smaller constant factor. So `m n - m` and `2 n - n` are read, and `n - n`, `n - m`, `(n + 1)^2 - n^2` and `m^2 + n^2 - m n` aren't. Rules 1 and 5 outrank leaving a term out.
 - A sum that starts with a minus sign is refused, and so is a negative factor, even in a term that's left out. The `-1` of `n + -1` counts as one.
 - An amount is rounded up to 1, so a loop up to `n / p` costs `n / p + 1` unless it follows from the assumptions that `p` is within `n`.
 - Terms are printed fastest first, as if all sizes were equal. A tie goes to the term that's faster in the first size by name.

@@ -78,6 +78,8 @@ Some notation is refused, since it would otherwise be taken for a size:
 | `n^2 - n (n - 1) / 2` | `O(n^2)` |
 | `2^(n - k)` | `O(2^n / 2^k)` |
 
+A count with a minus sign stands for its order once *all* its sizes are large, and may be far above that while one of them is small. `m / (m (n - 1) + 1)` is read and ranked as `O(1 / n)`, though it's `m` at n = 1.
+
 These are refused with "a cost can't be subtracted", at the minus sign:
 - A term that no kept term bounds, as in `n - m`, `n - n^2` or `m^2 + n^2 - m n`.
 - One that cancels a kept term, as in `n - n` or `(n + 1)^2 - n^2`, which is only `2 n + 1`. That includes `log_B n - 1`, which takes away the 1 of `log n / log B + 1`.
