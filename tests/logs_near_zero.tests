@@ -1,0 +1,36 @@
+// Logarithms whose argument mentions a size, but can't grow.
+
+import growth { parse }
+
+// Returns the printed cost, or where and why the text is refused.
+fn reading(text: Str) -> Text {
+  "{parse(text)}" catch error { "{error.column}: {error.message}" }
+}
+
+const near_zero = "this logarithm may be near zero, since its argument has a size but is O(1)"
+
+test "a logarithm that may be near zero is refused at its place" {
+  expect reading("log n / log(1 + 1/k)") == "9: {near_zero}"
+  expect reading(each("n log(1/eps)", "n ln(1 + 1/n)")) == "3: {near_zero}"
+  expect reading(each("log((n + 1)/n)", "log(2 + 1/k)", "log_B(1 + 1/k)")) == "1: {near_zero}"
+  expect reading(each("n / log(1 - 1/k)", "n - log(1 + 1/k)")) == "5: {near_zero}"
+}
+
+test "a size counts as mentioned even if it cancels, or is only a base" {
+  expect reading(each("log(n / n)", "log n^0", "log 2^-n", "log log_B(8)")) == "1: {near_zero}"
+}
+
+test "a logarithm of a plain number, or of what can grow, is read" {
+  expect reading(each("n log(2)", "n / ln(2)", "n log(1 + 1/2)", "n log_B(8)")) == "O(n)"
+  expect reading("log(n + 1/k)") == "O(log n)"
+  expect reading("log n / log(1 + k)") == "O(log n / log k)"
+}
+
+test "an argument that's only O(1) without its subtracted terms is refused at the minus sign" {
+  expect reading(each("log(1 - n)", "log(2 - (1 - n))")) == "7: a cost can't be subtracted"
+}
+
+test "in calls, a logarithm is never less than 1" {
+  expect "{parse("log x").substitute("x", :about(parse("1 / k")))}" == "O(1)"
+  expect "{parse("1 + 1/k").log()}" == "O(1)"
+}
