@@ -2,6 +2,8 @@
 
 import growth { parse }
 
+import ./evaluating { points, read_formula }
+
 // Returns the printed cost, or where and why the text is refused.
 fn reading(text: Str) -> Text {
   "{parse(text)}" catch error { "{error.column}: {error.message}" }
@@ -33,4 +35,40 @@ test "an argument that's only O(1) without its subtracted terms is refused at th
 test "in calls, a logarithm is never less than 1" {
   expect "{parse("log x").substitute("x", :about(parse("1 / k")))}" == "O(1)"
   expect "{parse("1 + 1/k").log()}" == "O(1)"
+}
+
+table Factor | text: Str {
+  three      | "3"
+  half       | "(1 / 2)"
+  k          | "k"
+  n          | "n"
+  root       | "sqrt(n)"
+  log        | "log(k)"
+  over_k     | "(1 / k)"
+  over_n     | "(1 / n)"
+}
+
+const spellings = ["log(#)", "ln (#)", "lg(#)", "log_1.5(#)", "log_B(#)", "log^2(#)", "log sqrt(#)"]
+
+const places = [
+  "#", "O(m #)", "m + #", "m / #", "sqrt(#)", "log(m #)", "(#)^0", "m - #", "m - 0 #",
+  "m - 1 / #", "m - (1 - #)", "m^#", "2^(m - 1 / #)", "2^lg(m #)", "m - 2^-#", "(1 + #)^m",
+]
+
+test "a logarithm is refused as near zero just when its argument has a size and stays small" (
+  factors: [Factor; 4],
+) {
+  argument = "({factors[0].text} {factors[1].text} + {factors[2].text}) / {factors[3].text}"
+  has_size = factors.any(factor => factor is not (:three | :half))
+
+  // At the largest sizes, even `log k` has 40 bits.
+  value = read_formula(argument)
+  is_near_zero = has_size and points().all(at => value.bits(at) < 10.0)
+
+  for place in places {
+    for spelling in spellings {
+      answer = reading(place.replace("#", spelling.replace("#", argument)))
+      expect (answer == "{place.cut('#').0.size + 1}: {near_zero}") == is_near_zero
+    }
+  }
 }
