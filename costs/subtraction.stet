@@ -83,14 +83,18 @@ fn Counter.count(self, formula: Formula) -> Count fails ParseError {
           count_raised(@positive_count(base), value.constant)
         }
       }
-      :log(base, inner) => count_log(@positive_count(inner), @value_of(base))
+      :log(base, inner) => {
+        argument = @count(inner)
+        @check(argument, argument_cost(formula.at, inner, @source))
+        count_log(argument, @value_of(base))
+      }
     }
   } catch Refusal(refusal) {
     fail @source.error_at(formula.at, "{refusal}")
   }
 }
 
-// Counts what's divided by, or under a root or a logarithm, which has to pass the check by itself.
+// Counts what's divided by, or under a root, which has to pass the check by itself.
 fn Counter.positive_count(self, formula: Formula) -> Count fails ParseError {
   count = @count(formula)
   @check(count, cost_of(formula, @source))

@@ -25,7 +25,8 @@ pub type Shape =
 // The base of `lg` or `log_3`, of `ln`, or of a plain `log`.
 pub type FixedBase = number(Rational) | natural | unstated
 
-fn Formula.is_constant(self) -> Bool {
+// Returns whether it mentions no size.
+pub fn Formula.is_constant(self) -> Bool {
   match @shape {
     :number(_) => true
     :size(_) => false

@@ -19,7 +19,7 @@ test "a logarithm that may be near zero is refused at its place" {
 }
 
 test "a size counts as mentioned even if it cancels, or is only a base" {
-  expect reading(each("log(n / n)", "log n^0", "log 2^-n", "log log_B(8)")) == "1: {near_zero}"
+  expect reading(each("log(n / n)", "log n^0", "log(2^-n)", "log log_B(8)")) == "1: {near_zero}"
 }
 
 test "a logarithm of a plain number, or of what can grow, is read" {
@@ -71,4 +71,10 @@ test "a logarithm is refused as near zero just when its argument has a size and 
       expect (answer == "{place.cut('#').0.size + 1}: {near_zero}") == is_near_zero
     }
   }
+}
+
+test "looking for such a logarithm doesn't double the work at each level of nesting" {
+  opening = each("2^log(", "2^log(1 - ", "2^log(n - ", "log(1 - ", "log(n - ")
+  expect reading("{opening.repeat(45)}log(1/k){")".repeat(45)}")
+    == "{45 * opening.size + 1}: {near_zero}"
 }

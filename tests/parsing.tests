@@ -206,7 +206,8 @@ test "any run of tokens is read or refused" (picks: [Token; 6]) {
 }
 
 test "logarithms whose base is a size nest as deep as others" {
-  expect tidied("log_n ".repeat(99) + "n") == "1"
+  expect tidied("log_n(n ".repeat(99) + ")".repeat(99)) == "1"
+  expect tidied("log_n ".repeat(99) + "n").starts_with("583: this logarithm may be near zero")
   expect tidied("log_n ".repeat(100) + "n") == "1: a formula can't be nested over 100 deep"
 }
 
