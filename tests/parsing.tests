@@ -102,6 +102,13 @@ test "an exponent in superscript is refused, whether it's a digit or a letter" {
   expect tidied("n 2ⁿ") == "4: expected the end"
 }
 
+test "a typeset caret is refused" {
+  expect tidied(each("2ˆn", "nˆ2", "nˇ2")) == "2: expected the end"
+  expect tidied("n ˆ 2") == "3: expected the end"
+  expect tidied("logˆ2 n") == "4: expected a size or a number"
+  expect Name.of("nˆ2") is none
+}
+
 test "a space may follow the opening O" {
   expect tidied("O (n)") == "n"
   expect parse("O (n)").compare(size("n")) == :same
