@@ -24,17 +24,29 @@ fn is_raised(letter: Char) -> Bool {
     })
 }
 
+const places = [
+  "#", "2#", "n#", "n#m", "(3/2)#", "log# n", "log_# n", "2^#", "#n", "2#n", "n#2", "n # 2", "nᵢ#",
+  "log_#", "O(n#)", "n - 1 / n#", "n#(n#)",
+]
+
+fn expect_refused_everywhere(mark: Char) {
+  for place in places {
+    text = place.replace("#", "{mark}")
+    expect Name.of(text) is none
+    expect parse(text) fails ParseError { .. }
+  }
+}
+
 test "a raised letter is never a size, or part of one's name" {
   raised = letters().filter(is_raised)
   expect raised.has('ⁿ') and raised.has('ᴺ') and raised.has('ᵝ')
 
-  for letter in raised {
-    for pattern in ["#", "2#", "n#", "n#m", "(3/2)#", "log# n", "log_# n", "2^#"] {
-      text = pattern.replace("#", "{letter}")
-      expect Name.of(text) is none
-      expect parse(text) fails ParseError { .. }
-    }
-  }
+  for letter in raised { expect_refused_everywhere(letter) }
+}
+
+test "a loose mark is never a size, or part of one's name" {
+  // Unicode counts these as letters from U+02C6, the caret, on.
+  expect_refused_everywhere(Char.of(u32(each(0x2C2..=0x2CF))) else panic("each is a character"))
 }
 
 test "every ordinary letter is a name" {
