@@ -15,9 +15,10 @@
 12. One cost is said to be within another only if it is for all sizes that meet the assumptions, whatever the constants in the bounds are. The rules above hold under bounds too.
 13. Stating assumptions in another order, repeating one, or adding a bound that already follows never changes an answer or a printed form.
 14. If one cost is within another under some assumptions, it still is when more are added.
-15. A formula that was read before terms could be subtracted is still read as the same cost, unless rule 17 refuses it.
+15. A formula that was read before terms could be subtracted is still read as the same cost, unless rule 17 or 18 refuses it.
 16. Whether an amount may go into an exponential depends on what follows from the assumptions, and not on which kind they are.
 17. A logarithm in text whose argument mentions a size and is O(1) is never read as a cost.
+18. The loose marks U+02C6 to U+02CF are refused wherever they stand, and no name has one.
 
 ## Other rules
 - `f` is O(`g`) if one constant times `g` bounds `f` for all sizes of 1 or more that meet the stated assumptions. Sizes vary independently, and a logarithm is never less than 1.

@@ -29,8 +29,8 @@ import ./terms/rate { Rate, exponential_level, log_level, power_level }
 import ./terms/term { Term }
 
 // A size's name: a letter followed by letters, digits and underscores, other than `sqrt` or a name
-// for logarithms, such as `ln`, `log_B` or `loglog`. A superscript isn't a letter, and a subscript
-// has to follow a name. Check one that comes from outside with `Name.of`.
+// for logarithms, such as `ln`, `log_B` or `loglog`. A superscript or a loose mark such as `ˆ`
+// isn't a letter, and a subscript has to follow a name. Check one from outside with `Name.of`.
 pub type Name = names.Name
 
 // An Int that's 1 or more.

@@ -15,8 +15,14 @@ pub fn is_name(text: Str) -> Bool {
 
 pub fn is_word_char(c: Char) -> Bool { is_letter(c) or c is '0'..='9' | '_' }
 
-// Unicode counts the exponent of `2ⁿ` as a letter, which would make that 2 times a size.
-fn is_letter(c: Char) -> Bool { unicode.is_letter(c) and not is_superscript(c) }
+// Unicode counts the exponent of `2ⁿ` and the caret of `2ˆn` as letters, which would make each of
+// those 2 times a size.
+fn is_letter(c: Char) -> Bool {
+  unicode.is_letter(c) and not is_superscript(c) and not is_loose_mark(c)
+}
+
+// Accepts an accent that stands by itself, such as `ˆ` or `ˇ`.
+fn is_loose_mark(c: Char) -> Bool { c is '\u{2c6}'..='\u{2cf}' }
 
 // Unicode marks a raised or lowered letter as a lowercase modifier, even if it's a capital.
 fn is_superscript(c: Char) -> Bool {
