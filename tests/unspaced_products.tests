@@ -61,3 +61,60 @@ test "products without a space nest as deep as others" {
   expect reading("n(".repeat(99) + "n" + ")".repeat(99)) == "O(n^100)"
   expect reading("n(".repeat(10_000) + "n") == "1: a formula can't be nested over 100 deep"
 }
+
+// `#` stands for the name that comes before the parentheses.
+table Piece   | text: Str  | has_size: Bool {
+  number      | "3"        | false
+  other       | "(k + 1)"  | false
+  longer      | "#2"       | false
+  joined      | "k#"       | false
+  lowered     | "#ᵢ"       | false
+  after_digit | "log_2#"   | false
+  itself      | "#"        | true
+  multiple    | "2.5#"     | true
+  nested      | "((k+#))"  | true
+  exponent    | "2^#"      | true
+  argument    | "log_1.5#" | true
+  product     | "#(#-1)"   | true
+}
+
+const factor_places = [
+  "#", "O(#)", "3#/2", "m #", "m*#", "m+#", "m^9-#", "m/#", "#^2", "#(n+1)", "m^2#", "2^m #",
+  "log m #", "log(#)", "sqrt(#)", "2^(#)", "-#",
+]
+
+const bare_places = [
+  "2^#", "2^ -#", "2^m^#", "log #", "lg -#", "log_B #", "log_1.5#", "log^2 #", "log^# m", "sqrt #",
+  "log(sqrt #)",
+]
+
+fn reading_without_place(text: Str) -> Text {
+  "{parse(text)}" catch error { error.message }
+}
+
+test "a space may be left out just when the name is a factor, and a size in the parentheses" (
+  pieces: [Piece; 2],
+) {
+  name = each("n", "β", "rows")
+  group = "({pieces.map(piece => piece.text.replace("#", name)).join(" + ")})"
+  has_size = pieces.any(piece => piece.has_size)
+
+  for place in factor_places {
+    text = place.replace("#", name + group)
+    if has_size {
+      expect reading_without_place(text)
+        == reading_without_place(place.replace("#", "{name} {group}"))
+    } else {
+      expect reading(text) == "{place.cut('#').0.size + 1}: {no_function(name)}"
+    }
+  }
+
+  for place in bare_places {
+    expect reading(place.replace("#", name + group))
+      == "{place.cut('#').0.size + 1}: {two_meanings(name)}"
+  }
+}
+
+test "a logarithm's base counts as a size in the parentheses" {
+  expect parse(each("B(log_B n)", "B(log_B(n))")) == parse("B log_B n")
+}
