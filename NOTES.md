@@ -43,5 +43,6 @@
 - A recurrence's work counts at least once, as in the textbook. So `T(n) = 2 T(n/2) + m` with `T(1) = 1` is solved as `m n`, though at n = 1 it's just 1.
 - A size's name is a letter followed by letters, digits and underscores, other than `sqrt` or a name for logarithms, such as `ln`, `log2`, `log_B` or `loglog`. A superscript isn't a letter, so `2ⁿ` is refused, as `n²` is. A subscript has to follow a name, so `nᵢ` is one and `logₐ` isn't. Passing any other name is a caller's bug, and panics, so check outside text with `Name.of`.
 - A constant raised to a constant needs parentheses or a `*` before the next factor, since `(3/2)^2n` may mean `(3/2)^(2n)`. So `10^3 n` is refused, and `10^3 * n` isn't.
+- A logarithm's base counts as a size that's mentioned, so `B(log_B n)` is a product, and `log log_B(8)` is refused. So does a size that cancels, as in `log(n / n)`.
 - A logarithm's base has to come right after its underscore, so `log_ B n` is refused.
 - An exponential's base is a fraction of two Ints. A formula may nest 100 deep, and a number in it may have 5,000 digits.

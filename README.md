@@ -12,7 +12,7 @@ fn main() {
   Console.print("{sorting}")  // O(n log n)
 
   // A count can be pasted in with its minus signs.
-  Console.print("{parse("n (n - 1) / 2")}")  // O(n^2)
+  Console.print("{parse("n(n-1)/2")}")  // O(n^2)
 
   // Sizes vary independently, unless you say that one never exceeds another.
   scanning = parse("3 m + n + 10")
@@ -125,6 +125,7 @@ A call only looks at the bounds that could hold back its costs' sizes, so you ca
 - A result that isn't a sum of products fails with a `Refusal`, as `1 / (m + n)` and `log(n / m)` do. So does a product of two irrational exponents. There's no `n!`, `n^k` or `2^(n^2)`.
 - `parse` refuses a logarithm whose argument mentions a size and yet is O(1), such as `log(1 + 1/k)`, `log(1/eps)` or `log(2 + 1/k)`, since it may be near zero. That goes for any base and any place, even a subtracted term. For `log n / log(1 + 1/k)`, write `k log n`. A logarithm of a plain number is O(1), and in calls a logarithm is never less than 1, so `parse("1 + 1/k").log()` is O(1).
 - The typeset caret `ˆ` (U+02C6), which a PDF may give in place of `^`, is refused wherever it stands, and so are the other loose marks up to U+02CF, such as `ˇ`. No name may have one. Write `n^2` for `nˆ2`.
+- A name followed at once by `(` is only read as a product if the same name is a size inside those parentheses, as in `n(n-1)/2` or `V(V + E)`. It then means what it would with a space, so `1/n(n+1)` is refused, and `n(n-1)^2` is O(`n^3`). Any other name is refused there, as in `T(n/2)`, `exp(n)` or `m(n-1)`, so leave a space for a product. So is one that's an exponent, or the argument of a logarithm or `sqrt`, with no parentheses of its own, since `2^n(n-1)/2` and `log n(n-1)` can be meant two ways. `O(` is never a product.
 - The text can't settle whether `log_fanout`, `logn` or `nlogn` is meant as a name, so each is read as one, with no warning. `log_fanout n` is a product of two sizes. For a base with a longer name, write `(log n / log fanout + 1)`, and for the others, `log n` and `n log n`.
 - The same goes for `loglogn`, `loglog2`, `loglog_B`, `Log`, `lg_B` and `polylog`, and for `exp` and `Θ` before a space.
 - Scientific notation with a space in it is read as having a size, so `1 e6` is O(`e6`) and `1e +6` is O(`e`). Digits in a name aren't a number, so `n2e6` and `log_2e6` are sizes too.
@@ -174,6 +175,7 @@ The second and third checks use the package's own arithmetic on terms, and the t
 - That a printed cost reads back as the same cost within the parser's limits, and is refused past them.
 - That `loglog`, `1e6`, `O (n) + m` and their like are refused wherever they stand, and that other words and numbers are still read.
 - That a logarithm in text is refused as near zero just when its argument mentions a size and is O(1). That's compared with the values of drawn arguments, in each kind of base and place.
+- That `n(n-1)` and its like are read as they are with a space, and that any other name before `(` is refused.
 - That `log_` and one letter is never a size, for every letter in Unicode, and is read or refused as its written-out cost is. Also that `2ⁿ` and `logₐ n` are refused, for every raised or lowered letter, and `nˆ2` for every loose mark.
 - Substitutions, sums over loops and recurrences. They're compared with textbook answers, and with values and work that are counted numerically, in three sizes and under assumptions, by code that doesn't use the package's parser.
 - That a count with a minus sign is only read if leaving out its subtracted terms keeps its order once all its sizes are large, and is only refused for the reasons above. That's compared with exact polynomials in two sizes, and with the values of formulas that have roots, logarithms and exponentials.

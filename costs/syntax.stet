@@ -50,9 +50,14 @@ pub fn Formula.subtracts(self) -> Bool {
 // A logarithm's base as it's written.
 type Base = fixed(FixedBase) | size(Text)
 
+// Where an operand stands. It's `bare` if it's an exponent or a function's argument, with no
+// parentheses of its own.
+type Place = factor | bare
+
 const digits = ascii_set("0123456789")
 const missing_base = "expected a base right after the underscore"
 const misplaced_o = "O( ) has to wrap the whole formula, and a size named O needs a * here"
+const unclear_end = "use parentheses to show where the exponent or argument ends"
 
 // The formula may be wrapped in `O( )`.
 pub fn parse(text: Str) -> Formula {
@@ -92,12 +97,12 @@ fn read_sum(edit input: Scanner) -> Formula {
 }
 
 fn read_product(edit input: Scanner) -> Formula {
-  var parts = List.filled(1, read_power(edit input))
+  var parts = List.filled(1, read_power(edit input, :factor))
   loop {
     if input.eat_token("*") {
-      parts.push(read_power(edit input))
+      parts.push(read_power(edit input, :factor))
     } else if input.eat_token("/") {
-      divisor = read_power(edit input)
+      divisor = read_power(edit input, :factor)
       parts.push(Formula { at: divisor.at, shape: :inverse(divisor) })
     } else if is_factor_next(input) {
       // People write `n / p log n` for both `(n / p) log n` and `n / (p log n)`.
@@ -105,7 +110,7 @@ fn read_product(edit input: Scanner) -> Formula {
         fail input.error("use parentheses to show where the divisor ends")
       }
 
-      parts.push(read_power(edit input))
+      parts.push(read_power(edit input, :factor))
     } else {
       return if parts is [only] {
         only
@@ -120,20 +125,20 @@ fn is_factor_next(input: Scanner) -> Bool {
   input.peek() is some(next) and (next == '(' or is_word_char(next))
 }
 
-fn read_power(edit input: Scanner) -> Formula {
+fn read_power(edit input: Scanner, place: Place) -> Formula {
   max_depth 100  // This keeps a formula from overflowing the stack.
 
   _ = input.skip_to_token()
   at = input.offset()
   if input.eat("-") {
-    return Formula { at, shape: :negated(read_power(edit input)) }
+    return Formula { at, shape: :negated(read_power(edit input, place)) }
   }
 
-  base = read_operand(edit input)
+  base = read_operand(edit input, place)
   if not input.eat_token("^") { return base }
 
   is_grouped = input.skip_to_token() == '('
-  power = read_power(edit input)
+  power = read_power(edit input, :bare)
 
   // `2^2n` would be read as 4 n, which is unlikely to be what's meant.
   if not is_grouped and is_factor_next(input) and base.is_constant() and power.is_constant() {
@@ -143,7 +148,7 @@ fn read_power(edit input: Scanner) -> Formula {
   Formula { at, shape: :power(base, power) }
 }
 
-fn read_operand(edit input: Scanner) -> Formula {
+fn read_operand(edit input: Scanner, place: Place) -> Formula {
   at = input.offset()
   if input.eat("(") { return read_group(edit input) }
   if read_number(edit input) is some(value) { return Formula { at, shape: :number(value) } }
@@ -161,12 +166,43 @@ fn read_operand(edit input: Scanner) -> Formula {
   if is_run_of_logs(word) { fail input.error_at(at, "put spaces between the logarithms") }
   if not is_name(word) { fail input.error_at(at, "expected a size or a number") }
 
-  // Reading `exp(n)` as a product of two sizes would give a wrong answer silently.
-  if input.peek() == '(' { fail input.error_at(at, "there's no function named {word}") }
+  if input.peek() == '(' and product_refusal(word, place, input) is some(reason) {
+    fail input.error_at(at, reason)
+  }
 
   // `O (n) + m` would be read as `O n + m`. A power has to be read, since `O (4/3)^n` is printed.
   if word == "O" and is_group_without_power_next(input) { fail input.error_at(at, misplaced_o) }
   Formula { at, shape: :size(word) }
+}
+
+// Says why a name can't be multiplied by the parentheses that follow it at once, if it can't.
+fn product_refusal(name: Str, place: Place, input: Scanner) -> Text? {
+  if name == "O" { return "there's no function named O" }
+  no_function = "there's no function named {name}, so leave a space for a product"
+
+  // `2^n(n-1)/2` is written for both `2^n (n-1)/2` and `2^(n (n-1)/2)`.
+  if place is :bare { return "{no_function}, and {unclear_end}" }
+
+  // Reading `exp(n)` as a product of two sizes would give a wrong answer silently.
+  if is_size_in_next_group(name, input) { none } else { no_function }
+}
+
+// This only looks at words, since what's in the parentheses of `max(m, n)` isn't a formula.
+fn is_size_in_next_group(name: Str, input: Scanner) -> Bool {
+  var ahead = copy input, depth = 0
+  while ahead.next() is some(mark) {
+    if mark == '(' { depth += 1 }
+    if mark == ')' { depth -= 1 }
+    if depth == 0 { return false }
+
+    ahead.skip_while(digits)
+    word = ahead.eat_chars_while(is_word_char)
+
+    // The inner `f` of `f(f(n))` would only be a size if another came after it.
+    if (word == name and ahead.peek() != '(') or log_base_size(word) == name { return true }
+  }
+
+  false
 }
 
 // This only counts parentheses. Reading the group would double the work at each level of nesting.
@@ -199,7 +235,7 @@ fn read_log(edit input: Scanner, word: Str) -> Formula {
 
   if not input.eat_token("^") { return logarithm(at, base, read_argument(edit input)) }
 
-  power = read_power(edit input)
+  power = read_power(edit input, :bare)
   log = logarithm(at, base, read_argument(edit input))
   Formula { at, shape: :power(log, power) }
 }
@@ -252,7 +288,7 @@ fn read_argument(edit input: Scanner) -> Formula {
 
   // `log 2n` would be read as `log(2) n`.
   if input.peek() is some('0'..='9') { fail input.error("put this argument in parentheses") }
-  read_power(edit input)
+  read_power(edit input, :bare)
 }
 
 // Reads a decimal number, if one comes next.

@@ -48,7 +48,7 @@ test "text with two likely meanings is refused" {
   expect tree("n / p log n") == "7: use parentheses to show where the divisor ends"
   expect tree("2^2n") == "4: use parentheses to show where the exponent ends"
   expect tree("log 2n") == "5: put this argument in parentheses"
-  expect tree("n exp(n)") == "3: there's no function named exp"
+  expect tree("n exp(n)") == "3: there's no function named exp, so leave a space for a product"
 }
 
 test "an exponent that runs into a size is refused, however its numbers are written" {
