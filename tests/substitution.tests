@@ -142,3 +142,32 @@ test "substituting is tight wherever a bound holds" {
     before.bits(Point { ..at, i: max(value.bits(at), 0.0) })
   })
 }
+
+test "one more assumption doesn't keep an amount that's O(1) out of a logarithm" {
+  edges = each("E", "m")
+  given = assume(each("# within V", "# within V; V <= #").replace("#", edges))
+  degree = about("{edges} / V")
+  expect "{parse("V log d").substitute("d", degree, given)}" == "O(V)"
+  expect "{parse("1 / i").sum_over("i", degree, given)}" == "O(1)"
+  expect "{parse("1").sum_over_doubling("i", degree, given)}" == "O(1)"
+  expect parse("V log d").substitute("d", degree, at_most("V", edges)) fails :log_of_quotient
+}
+
+test "a quotient of equal sizes is an amount, whichever way up it is" {
+  (amount, given) = (about(each("m / n", "n / m")), assume("m <= n; n <= m"))
+  expect "{parse("k 2^x log x").substitute("x", amount, given)}" == "O(k)"
+}
+
+test "irrational exponents don't stop an amount that's O(1)" {
+  given = assume("d within 1")
+  expect "{parse("k x^lg(3)").substitute("x", about("d^lg(7)"), given)}" == "O(k)"
+  expect "{parse("k 2^(log_3(5) x)").substitute("x", :log(Fraction(7), "d"), given)}" == "O(k)"
+  expect parse("x").substitute("x", :log(Fraction(1), "d"), given) fails :log_base_not_over_one
+}
+
+test "an amount that's O(1) is only replaced by 1 if the result couldn't be written otherwise" {
+  given = assume("E within V; V <= E; d within 1")
+  expect "{parse("V x").substitute("x", about("E / V"), given)}" == "O(E)"
+  expect "{parse("V x log x").substitute("x", about("E / V"), given)}" == "O(V)"
+  expect "{parse("x log x").substitute("x", :size("d"), given)}" == "O(d log d)"
+}
