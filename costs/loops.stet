@@ -6,6 +6,8 @@ part of growth
 // in the result.
 pub fn Cost.sum_over(self, index: Name, last: Amount, given: Assumptions = Assumptions()) -> Cost
     fails Refusal {
+  claim if is_about_constant(last, given) { succeeds }
+
   @map_rates(index, growth => growth.summed()).substitute(index, last, given)
 }
 
@@ -17,6 +19,8 @@ pub fn Cost.sum_over_doubling(
   last: Amount,
   given: Assumptions = Assumptions(),
 ) -> Cost fails Refusal {
+  claim if is_about_constant(last, given) { succeeds }
+
   // The final index is only within a constant factor of `last`.
   sum = @map_rates(index, growth => growth.summed_by_doubling())
   sum.substitute(index, :about(last.order()), given)

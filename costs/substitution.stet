@@ -10,9 +10,15 @@ pub type Amount =
   | log(Fraction, Name)  // The logarithm of a size, to a base.
   | about(Cost)          // Anything within a constant factor of the cost, rounded up to 1 or more.
 
+spec fn is_about_constant(amount: Amount, given: Assumptions) -> Bool {
+  amount is :about(cost) and cost.is_within(constant(), given)
+}
+
 // Replaces a size. The assumptions are about the sizes in the result.
 pub fn Cost.substitute(self, name: Name, amount: Amount, given: Assumptions = Assumptions()) -> Cost
     fails Refusal {
+  claim if is_about_constant(amount, given) { succeeds }
+
   order = amount.order().simplified(given)
 
   var terms = Set<Term>()

@@ -1,6 +1,6 @@
 // The laws that bounds obey, on generated costs and assumptions.
 
-import growth { Assumptions, Cost, at_most, constant, parse, size, within }
+import growth { Amount, Assumptions, Cost, at_most, constant, parse, size, within }
 
 import ./laws { Factor, Letter, Recipe, build }
 
@@ -116,3 +116,20 @@ test "an amount goes into an exponential just when it's O(1), however that's sta
 }
 
 fn doubling(letter: Letter) -> Recipe { [[Factor { shape: :doubling, letter }, none, none]; 2] }
+
+test "an amount that's O(1) is never refused, and gives what 1 would" (
+  stated: Statement,
+  costs: [Recipe; 2],
+  letter: Letter,
+) {
+  (body, cost) = (build(costs[0]), build(costs[1]).over(size(letter.name)))
+  bounded = assume([stated]).and_within(cost, constant())
+  (amount, at_one) = (Amount.about(cost), body.substitute("n", :about(constant())))
+
+  // With the second, the amount ties with 1.
+  for given in [bounded, bounded.and_within(constant(), cost)] {
+    expect body.substitute("n", amount, given).compare(at_one, given) == :same
+    expect body.sum_over("n", amount, given).compare(at_one, given) == :same
+    expect body.sum_over_doubling("n", amount, given).compare(at_one, given) == :same
+  }
+}
