@@ -19,6 +19,7 @@
 16. Whether an amount may go into an exponential depends on what follows from the assumptions, and not on which kind they are.
 17. A logarithm in text whose argument mentions a size and is O(1) is never read as a cost.
 18. The loose marks U+02C6 to U+02CF are refused wherever they stand, and no name has one.
+19. If the assumptions make a cost O(1), no substitution or loop refuses it as an amount.
 
 ## Other rules
 - `f` is O(`g`) if one constant times `g` bounds `f` for all sizes of 1 or more that meet the stated assumptions. Sizes vary independently, and a logarithm is never less than 1.
@@ -37,7 +38,7 @@
 - An amount is rounded up to 1, so a loop up to `n / p` costs `n / p + 1` unless it follows from the assumptions that `p` is within `n`.
 - Terms are printed fastest first, as if all sizes were equal. A tie goes to the term that's faster in the first size by name.
 - If assumptions make two terms grow equally fast, the same tie-break says which one is kept. No term is rewritten, so given that `d` is within `1`, `d n` stays `d n`.
-- `about(cost)` may go into an exponential if the cost is O(1) under the assumptions.
+- An amount that's O(1) under the assumptions is written into the result as any other is, and is taken as 1 if that would be refused. So given that `E` and `V` are within each other, about `E / V` for `x` makes `V x` into `E`, and `V x log x` into `V`.
 - A fractional power of a sum is taken term by term, so `sqrt(m + n)` is `sqrt(m) + sqrt(n)`. So is a whole power that's too large for an Int.
 - A recurrence splits one size. The others are the same in every part, and its base case can't mention the one that's split.
 - A recurrence's work counts at least once, as in the textbook. So `T(n) = 2 T(n/2) + m` with `T(1) = 1` is solved as `m n`, though at n = 1 it's just 1.

@@ -53,7 +53,7 @@ For a longer tour, run `stet build demo/main.stet -o tmp/demo && tmp/demo`.
 
 Comparing, substituting, summing and solving take `given` as an optional last argument. Pass it there, rather than simplifying a loop's body or a recurrence's work first, since `m <= n` stops being true as n is split.
 
-An amount is `:size("m")`, `:sum("k", "m")`, `:log(Fraction(2), "m")` or `:about(cost)`. An exponential needs one of the first three, which are exact, since `2^(2 n)` isn't O(`2^n`). `:about` only goes there if its cost is O(1) under the assumptions, as `m / n` is if `m` never exceeds `n`, or is within it.
+An amount is `:size("m")`, `:sum("k", "m")`, `:log(Fraction(2), "m")` or `:about(cost)`. An exponential needs one of the first three, which are exact, since `2^(2 n)` isn't O(`2^n`). `:about` only goes there if its cost is O(1) under the assumptions, as `m / n` is if `m` never exceeds `n`, or is within it. An amount that's O(1) under the assumptions is never refused, in a logarithm or anywhere else.
 
 `compare` weighs whole sums, so it knows that `n log m` grows slower than `m + n log n`, and that `(m + n)^2` is the same as `m^2 + n^2`. `==` only says whether two costs have the same terms.
 
@@ -148,6 +148,7 @@ For all costs:
 - `compare` says `:same` exactly when `is_within` holds both ways, which it does for equal costs. It says `:grows_faster` or `:grows_slower` exactly when it holds one way. Whether `is_within` is right is only proved in the case below.
 - One size is taken not to exceed another just when they're the same size, or a chain of `at_most` statements says so. A bound never changes that.
 - Stating a bound loses none that came before, and a comparison only picks from the bounds that were recorded. That the new bound is recorded, and the right way round, is only tested.
+- If `is_within` says that a cost is O(1) under the assumptions, no substitution or loop refuses `:about` that cost. That the answer is right is only tested.
 - A term's factors, and the parts of an exponent, are kept in order, with none repeated or redundant. `==` relies on that, and on each number having one spelling, which is only tested.
 
 For costs with no assumptions, whose exponents are all fractions. That covers `n^1.5`, `2^(n/3)` and `log log n`, but not `3^n` or `n^log_2(3)`:

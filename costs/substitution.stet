@@ -19,6 +19,16 @@ pub fn Cost.substitute(self, name: Name, amount: Amount, given: Assumptions = As
     fails Refusal {
   claim if is_about_constant(amount, given) { succeeds }
 
+  @with_amount(name, amount, given) catch refusal {
+    if not amount.order().is_within(constant(), given) { fail refusal }
+
+    // The amount stays between 1 and a constant, so any factor that's made of it is about 1.
+    @map_rates(name, _ => Rate.constant()).simplified(given)
+  }
+}
+
+// Writes the amount in the size's place, even if the assumptions make it constant.
+fn Cost.with_amount(self, name: Str, amount: Amount, given: Assumptions) -> Cost fails Refusal {
   order = amount.order().simplified(given)
 
   var terms = Set<Term>()
