@@ -46,3 +46,25 @@ test "a bound only bears on a ratio if it stands in the way of a size that has t
 
   expect given.bounds_on(parse(ratio).terms.keys()).size == count
 }
+
+type Statement = order(Letter, Letter) | bound(Letter, Letter)
+
+test "bounds are only looked for if one holds back the size, or another that it never exceeds" (
+  statements: List<Statement>,
+) {
+  var given = Assumptions(), held_back = List<Letter>()
+  for statement in statements {
+    match statement {
+      :order(smaller, larger) => given = given.and_at_most(smaller.name, larger.name)
+      :bound(small, large) => {
+        given = given.and_bound(small.name, large.name)
+        if small != large { held_back.push(small) }
+      }
+    }
+
+    for letter in Letter.all {
+      expect given.may_bound(parse(letter.name).terms.key_at(0))
+        == held_back.any(other => given.is_at_most(letter.name, other.name))
+    }
+  }
+}
