@@ -114,6 +114,7 @@ A call only looks at the bounds that could hold back its costs' sizes, so you ca
 |-|-|-|
 | The graph above, with or without 100,000 bounds on other sizes | `E log E` against `E log V` | 0.1 ms |
 | 40 on other sizes | Simplifying a sum of 4,000 terms | 0.8 s, and 0.4 s with none |
+| 100,000 on other sizes, beside a chain of 1,000 `at_most`s | Simplifying a sum of 1,000 terms in the chain's sizes | 1.7 s, and 1.5 s with none |
 | A chain, `x0` within `x1` and so on | `x0 log x0` against the same in the last size | 4 ms for 20, 0.1 s for 100, 46 s for 1,000 |
 | Joins, `t1` within `t0 a1` and so on | `t log t` for the last, against the same in the tables' product | 2 ms for 3, 0.3 s for 20, 2 s for 40 |
 | The same | Simplifying a sum of 3 terms for each join | 0.1 s for 10, 1 s for 20 |

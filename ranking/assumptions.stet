@@ -6,8 +6,16 @@ import ../terms/names { Name }
 import ../terms/term { Term }
 
 // `ceilings` maps a size to all those that it never exceeds, directly or through others.
+// `floors` maps a size to those that were directly said never to exceed it.
 // `bounds` maps a size to those that it could break by growing.
-pub type Assumptions { ceilings: Map<Text, Set<Text>>, bounds: Map<Text, Set<Bound>> }
+// `held_back` has each size that could break a bound, or that has a ceiling which could. A call
+// needn't look through the ceilings of any other.
+pub type Assumptions {
+  ceilings: Map<Text, Set<Text>>,
+  floors: Map<Text, Set<Text>>,
+  bounds: Map<Text, Set<Bound>>,
+  held_back: Set<Text>,
+}
 
 // Says that a term is within a sum. It holds the term divided by each of the sum's terms, and those
 // ratios never all go to infinity together.
@@ -25,7 +33,7 @@ pub fn Assumptions.new() -> Assumptions {
 
   claim result.has_no_bounds()
 
-  Assumptions { ceilings: Map(), bounds: Map() }
+  Assumptions { ceilings: Map(), floors: Map(), bounds: Map(), held_back: Set() }
 }
 
 // Returns these assumptions, with one more: that `smaller` never exceeds `larger`.
@@ -64,6 +72,8 @@ pub fn Assumptions.and_at_most(take self, smaller: Name, larger: Name) -> Assump
     if above.has(smaller) { above.add_all(gained) }
   }
 
+  @floors.get_or_insert(larger, Set()).add(smaller)
+  if @held_back.has(larger) { @hold_back(smaller) }
   self
 }
 
@@ -92,10 +102,23 @@ pub fn Assumptions.and_within(take self, small: Cost, large: Cost) -> Assumption
 
   for product in small.terms {
     bound = Bound(product, large)
-    for size in sizes_with_sign(bound.ratios, 1) { @bounds.get_or_insert(size, Set()).add(bound) }
+    for size in sizes_with_sign(bound.ratios, 1) {
+      @bounds.get_or_insert(size, Set()).add(bound)
+      @hold_back(size)
+    }
   }
 
   self
+}
+
+// Marks a size as held back, and all those that never exceed it.
+fn Assumptions.hold_back(edit self, size: Str) {
+  var visited = @held_back.size
+  @held_back.add(size)
+  while visited < @held_back.size {
+    if @floors.get(@held_back.key_at(visited)) is some(below) { @held_back.add_all(below) }
+    visited += 1
+  }
 }
 
 spec fn files(bounds: Map<Text, Set<Bound>>, size: Text, bound: Bound) -> Bool {
@@ -110,8 +133,7 @@ internal fn Assumptions.has_order(self) -> Bool { not @ceilings.is_empty() }
 
 // Returns false if no bound can bear on how the term's sizes grow. It's quicker than `bounds_on`.
 internal fn Assumptions.may_bound(self, product: Term) -> Bool {
-  not @bounds.is_empty()
-    and product.rates.any(entry => @bounds.has(entry.0) or @ceilings.has(entry.0))
+  not @bounds.is_empty() and product.rates.any(entry => @held_back.has(entry.0))
 }
 
 // Returns the bounds that could keep the ratios from all going to infinity, without looking at the
@@ -144,6 +166,7 @@ internal fn Assumptions.bounds_on(self, ratios: [Term]) -> List<Bound> {
 
 fn Assumptions.add_with_ceilings(self, edit needed: Set<Text>, sizes: Set<Text>) {
   for size in sizes {
+    if not @held_back.has(size) { continue }  // Neither it nor its ceilings lead to a bound.
     if needed.add(size) and @ceilings.get(size) is some(above) { needed.add_all(above) }
   }
 }
