@@ -1,25 +1,24 @@
 # Notes
 
 ## Rules that must always hold
+These hold under assumptions of either kind too.
+
 1. A term is dropped only when another provably grows at least as fast.
 2. Adding a cost to itself changes nothing.
 3. The order of addition never affects the printed form.
 4. Costs that can't be ranked are never reported as equal.
-5. A cost is said to grow faster only if it does, however close the two are. A count with a minus sign stands for its order once all its sizes are large, and this rule is about that cost.
+5. A cost is said to be within another, or to grow faster, only if that's so, however close the two are. That goes for all sizes that meet the assumptions, whatever the constants in the bounds are. A count with a minus sign stands for its order once all its sizes are large, and this rule is about that cost.
 6. A substitution, a loop's sum or a recurrence's solution is right to within a constant factor, from above and below, or else it's refused. Where a recurrence's split size is 1, its solution only has to be an upper bound.
-7. A logarithm whose base is a one-letter size is read as that logarithm or refused, and never taken for a size.
-8. Every printed cost within the parser's limits reads back as the same cost. Past them it's refused, and never read as another cost.
-9. A word that's nothing but two or more of `log`, `lg` and `ln`, such as `loglog`, is refused wherever it stands, and is never a size's name.
-10. A number is refused wherever it's followed at once by `e` or `E` and then a digit, or a sign and a digit. Digits in a name aren't a number.
-11. The word `O` before spaces and an opening parenthesis is refused, unless those parentheses wrap the whole formula or a `^` follows them. With the `^`, which may come after spaces, `O` is a size.
-12. One cost is said to be within another only if it is for all sizes that meet the assumptions, whatever the constants in the bounds are. The rules above hold under bounds too.
-13. Stating assumptions in another order, repeating one, or adding a bound that already follows never changes an answer or a printed form.
-14. If one cost is within another under some assumptions, it still is when more are added.
-15. A formula that was read before terms could be subtracted is still read as the same cost, unless rule 17 or 18 refuses it.
-16. Whether an amount may go into an exponential depends on what follows from the assumptions, and not on which kind they are.
-17. A logarithm in text whose argument mentions a size and is O(1) is never read as a cost.
-18. The loose marks U+02C6 to U+02CF are refused wherever they stand, and no name has one.
-19. If the assumptions make a cost O(1), no substitution or loop refuses it as an amount.
+7. If the assumptions make a cost O(1), no substitution or loop refuses it as an amount. Whether an amount may go into an exponential depends on what follows from them, and not on which kind they are.
+8. Stating assumptions in another order, repeating one, or adding a bound that already follows never changes an answer or a printed form. Whatever is added, a cost that was within another still is.
+9. Every printed cost within the parser's limits reads back as the same cost. Past them it's refused, and never read as another cost.
+10. This notation could pass for a size, and is never taken for one, wherever it stands:
+    - A logarithm whose base is a one-letter size is read as that logarithm, or refused.
+    - A word that's nothing but two or more of `log`, `lg` and `ln`, such as `loglog`, is refused, and is never a name.
+    - A number is refused if it's followed at once by `e` or `E` and then a digit, or a sign and a digit. Digits in a name aren't a number.
+    - The word `O` before spaces and an opening parenthesis is refused, unless those parentheses wrap the whole formula or a `^` follows them. Only with the `^`, which may come after spaces, is that `O` a size.
+    - The loose marks U+02C6 to U+02CF are refused, and no name has one.
+11. A logarithm in text whose argument mentions a size and is O(1) is never read as a cost.
 
 ## Other rules
 - `f` is O(`g`) if one constant times `g` bounds `f` for all sizes of 1 or more that meet the stated assumptions. Sizes vary independently, and a logarithm is never less than 1.
