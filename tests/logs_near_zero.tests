@@ -1,6 +1,6 @@
 // Logarithms whose argument mentions a size, but can't grow.
 
-import growth { parse }
+import growth { ParseError, parse }
 
 import ./evaluating { points, read_formula }
 
@@ -18,6 +18,15 @@ test "a logarithm that may be near zero is refused at its place" {
   expect reading(each("n / log(1 - 1/k)", "n - log(1 + 1/k)")) == "5: {near_zero}"
 }
 
+test "its place has a line, a column in characters and an offset in bytes" {
+  _ = parse("m +\n  α log(1/k)") catch error {
+    expect error == ParseError { message: near_zero, line: 2, column: 5, offset: 9 }
+    return
+  }
+
+  panic("it was read")
+}
+
 test "a size counts as mentioned even if it cancels, or is only a base" {
   expect reading(each("log(n / n)", "log n^0", "log(2^-n)", "log log_B(8)")) == "1: {near_zero}"
 }
@@ -30,6 +39,22 @@ test "a logarithm of a plain number, or of what can grow, is read" {
 
 test "an argument that's only O(1) without its subtracted terms is refused at the minus sign" {
   expect reading(each("log(1 - n)", "log(2 - (1 - n))")) == "7: a cost can't be subtracted"
+}
+
+test "a fault in such an argument's subtracted term is reported in its place" {
+  expect reading("log(1 - 1 / 0)") == "13: a cost can't be zero"
+  expect reading("log(1 - 2^(n^2))").starts_with("12: expected an exponent")
+  expect reading("log(1 - 2^log(1/k))") == "11: {near_zero}"
+}
+
+test "in an exponent or a base, the first logarithm near zero is reported, and no other fault" {
+  expect reading("2^(log(0) + log(1/k) + log(1/n))") == "13: {near_zero}"
+  expect reading("(log(0) + log(1/k))^n") == "11: {near_zero}"
+
+  // Each of these logarithms would be refused for something else if it stood alone.
+  log = each("log(0)", "log(1 - n)", "log(n / m)", "log(0 + log(1/k))")
+  expect reading("2^{log}").starts_with("3: expected an exponent")
+  expect reading("{log}^n").starts_with("1: an exponential's base has to be")
 }
 
 test "in calls, a logarithm is never less than 1" {

@@ -113,6 +113,11 @@ test "Big-O of a part of the formula is refused, wherever it stands" {
   expect parse("O{gap}{group}") == parse(group)
 }
 
+test "a fault in the parentheses comes before a misplaced O only if the O starts the formula" {
+  expect reading("O (n +) m") == "6: expected a size or a number"
+  expect reading("m O (n +)").starts_with("2: O( ) has to wrap the whole formula")
+}
+
 test "before a power of what's in parentheses, O is read as any other size is" {
   (gap, group) = (each(gaps), each(groups))
   for place in places {

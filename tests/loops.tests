@@ -7,7 +7,10 @@ import ./measuring { value_at, work_at }
 import ./stating { assume }
 
 fn sum(text: Str, last: Amount = :size("n")) -> Text { parse(text).sum_over("i", last).formula() }
-fn doubling(text: Str) -> Text { parse(text).sum_over_doubling("i", :size("n")).formula() }
+
+fn doubling(text: Str, last: Amount = :size("n")) -> Text {
+  parse(text).sum_over_doubling("i", last).formula()
+}
 
 test "the textbook's series" {
   expect sum("1") == "n"
@@ -41,6 +44,13 @@ test "loops nest" {
   expect parse("j").sum_over("j", :size("i")).sum_over("i", :size("n")).formula() == "n^3"
 }
 
+test "a loop's sum is ranked as any other cost is" {
+  cost = parse("i(i-1)/2").sum_over("i", :about(parse("sqrt(E)")))
+  expect "{cost}" == "O(E^1.5)"
+  expect cost.compare(parse("V^3")) == :incomparable
+  expect cost.compare(parse("V^3"), assume("E within V^2")) == :grows_slower
+}
+
 test "a loop that doubles" {
   expect doubling("n") == "n log n"
   expect doubling("i") == "n"
@@ -50,6 +60,12 @@ test "a loop that doubles" {
   expect doubling("1 / 2^i") == "1"
   expect doubling("2^i") fails :inexact_exponent
   expect parse("i^2 + m").sum_over_doubling("i", :size("n"), at_most("m", "n")).formula() == "n^2"
+}
+
+test "a loop that doubles can end at a logarithm or a sum" {
+  expect doubling("1", :log(Fraction(2), "n")) == "log log n"
+  expect doubling("1", :sum("m", "n")) == "log m + log n"
+  expect doubling("1", :log(Fraction(1), "n")) fails :log_base_not_over_one
 }
 
 // Once i is large, this takes runs of i / 100 terms together, since they're nearly equal.

@@ -32,6 +32,22 @@ test "what a cost can't hold is refused, at its place in the text" {
   expect tidied("(".repeat(500)) == "1: a formula can't be nested over 100 deep"
 }
 
+test "some formulas are refused though they have an answer" {
+  expect tidied("n - m / (m + n)") == "3: a cost can't be subtracted"
+  expect tidied("n \u{2212} 1") == "3: expected the end"
+  expect tidied("sqrt(2)^n")
+    == "1: an exponential's base has to be a positive number, of up to 18 digits"
+  expect tidied("log(n / p + p)")
+    == "1: can't take the logarithm of one size over another, as in log(n / m)"
+}
+
+test "some formulas are read with no warning, though another cost may be meant" {
+  expect tidied("n^1/2") == "n"
+  expect tidied("n logB n") == "logB n^2"
+  expect tidied("n lg2 n") == "lg2 n^2"
+  expect tidied("log log(n)^2") == "log log n"
+}
+
 test "a B-tree lookup is cheaper than a scan" {
   expect parse("log_B n").compare(each(size("n"), log("n"))) == :grows_slower
   expect parse("m log_B n").compare(parse("m n")) == :grows_slower
@@ -221,6 +237,11 @@ test "logarithms whose base is a size nest as deep as others" {
 // The fuzzer took this for an endless loop. It's a sum of two logarithms, multiplied out.
 test "a high power of a sum has all of its terms" {
   expect parse("lg(o n)^429").formula().count(" + ") == 429
+}
+
+test "a power of a sum that's too large for an Int is taken term by term" {
+  power = "10000000000000000000"
+  expect tidied("{each("(m + n)", "(m + n - 1)")}^{power}") == "m^{power} + n^{power}"
 }
 
 test "a logarithm's base may be a number or a fraction in parentheses" {

@@ -39,6 +39,13 @@ test "work is compared exactly with the number of leaves" {
   expect solved(split(3, 2, "n^1.58496250072115618146")) == "n^1.58496250072115618146"
 }
 
+test "a part's size needn't be in lowest terms, but has to be under 1" {
+  pairs = split(4, 2, "n(n-1)/2")
+  expect solved(Recurrence { ..pairs, part_size: each(Fraction(1, 2), Fraction(2, 4)) })
+    == "n^2 log n"
+  expect solved(Recurrence { ..pairs, part_size: Fraction(3, 2) }) fails :parts_not_smaller
+}
+
 test "other sizes are paid for in every part" {
   expect solved(split(2, 2, "n + m")) == "m n + n log n"
   expect solved(Recurrence { ..split(2, 2, "n"), base_case: parse("k^2") }) == "k^2 n + n log n"

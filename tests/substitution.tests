@@ -50,6 +50,11 @@ test "a result that a cost can't hold is refused" {
   expect with_n("2^(log_3(5) n)", :log(Fraction(7), "m")) fails :irrational_product
 }
 
+test "dividing by the logarithm of a product is refused, even where that's about one term" {
+  expect parse("x / log x")
+    .substitute("x", about("V E"), at_most("V", "E")) fails :sum_in_denominator
+}
+
 // Puts the amount's value, rounded up to 1, in place of i.
 fn expect_same_values(text: Str, amount: Amount, written: Str, given: Assumptions = Assumptions()) {
   (before, value) = (read_formula(text), read_formula(written))
@@ -170,4 +175,10 @@ test "an amount that's O(1) is only replaced by 1 if the result couldn't be writ
   expect "{parse("V x").substitute("x", about("E / V"), given)}" == "O(E)"
   expect "{parse("V x log x").substitute("x", about("E / V"), given)}" == "O(V)"
   expect "{parse("x log x").substitute("x", :size("d"), given)}" == "O(d log d)"
+}
+
+test "an exponential of an amount that's O(1) doesn't make the amount 1 in other factors" {
+  given = assume("E within V; V within E")
+  expect "{parse("V x 2^x").substitute("x", about("E / V"), given)}" == "O(E)"
+  expect "{parse("V x 2^x log x").substitute("x", about("E / V"), given)}" == "O(V)"
 }
