@@ -5,6 +5,7 @@
 
 pub module
 
+part costs/conversion
 part costs/laws
 part costs/loops
 part costs/parsing

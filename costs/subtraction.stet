@@ -8,8 +8,6 @@
 
 part of growth
 
-const bad_subtraction = "a cost can't be subtracted"
-
 // `minus_at` is the place of the minus sign to blame for the term, if any bears on it.
 type Weight { factor: Interval, minus_at: Size? = none }
 
@@ -17,30 +15,32 @@ type Weight { factor: Interval, minus_at: Size? = none }
 type Count = Map<Term, Weight>
 
 // `log_base` is what a plain `log` is taken to mean.
-type Counter { source: scan.Scanner, log_base: F64 }
+type Counter { log_base: F64 }
 
 // Fails unless `cost`, which was read without the subtracted terms, is the formula's order.
-fn check_subtractions(formula: Formula, cost: Cost, source: scan.Scanner) fails ParseError {
+fn check_subtractions(formula: Formula, cost: Cost) fails Fault {
+  if not formula.subtracts() { return }
+
   // `lg n - log n` is zero in some books, and `log n - ln n` in others.
   for log_base in [2.0, natural_base, 10.0] {
-    counter = Counter { source, log_base }
+    counter = Counter { log_base }
     counter.check(counter.count(formula), cost)
   }
 }
 
 const natural_base = 1.0.exp()
 
-fn Counter.check(self, count: Count, cost: Cost) fails ParseError {
-  var faults = List<Size>()
+fn Counter.check(self, count: Count, cost: Cost) fails Fault {
+  var places = List<Size>()
   for product, weight in count {
     if cost.terms.has(product) and weight.is_positive() { continue }
-    faults.push(weight.minus_at else panic("only a minus sign can put a term at fault"))
+    places.push(weight.minus_at else panic("only a minus sign can put a term at fault"))
   }
 
-  if faults.min() is some(at) { fail @source.error_at(at, bad_subtraction) }
+  if places.min() is some(at) { fail Fault { at, reason: :bad_subtraction } }
 }
 
-fn Counter.count(self, formula: Formula) -> Count fails ParseError {
+fn Counter.count(self, formula: Formula) -> Count fails Fault {
   {
     match formula.shape {
       :number(value) if value.is_zero() => Count()
@@ -67,13 +67,13 @@ fn Counter.count(self, formula: Formula) -> Count fails ParseError {
 
         negative
       }
-      :negated(_) => fail @source.error_at(formula.at, bad_subtraction)
+      :negated(_) => fail Fault { at: formula.at, reason: :bad_subtraction }
       :inverse(inner) => count_raised(@positive_count(inner), Exponent(-1))
       :power(base, power) => {
-        value = exponent_of(power, @source)
+        value = exponent_of(power)
         if not value.multiples.is_empty() {
           // `2^(n + 1)` is twice `2^n`.
-          cost = cost_of(formula, @source)
+          cost = cost_of(formula)
           number = linear.evaluate(base) else panic("the exponential has just been read")
           exact = Interval.from_exponent(number.constant)
           weighted(cost, exact.raised(Interval.from_exponent(value.constant)))
@@ -85,19 +85,19 @@ fn Counter.count(self, formula: Formula) -> Count fails ParseError {
       }
       :log(base, inner) => {
         argument = @count(inner)
-        @check(argument, argument_cost(formula.at, inner, @source))
+        @check(argument, argument_cost(formula.at, inner))
         count_log(argument, @value_of(base))
       }
     }
   } catch Refusal(refusal) {
-    fail @source.error_at(formula.at, "{refusal}")
+    fail Fault { at: formula.at, reason: :refused(refusal) }
   }
 }
 
 // Counts what's divided by, or under a root, which has to pass the check by itself.
-fn Counter.positive_count(self, formula: Formula) -> Count fails ParseError {
+fn Counter.positive_count(self, formula: Formula) -> Count fails Fault {
   count = @count(formula)
-  @check(count, cost_of(formula, @source))
+  @check(count, cost_of(formula))
   count
 }
 

@@ -10,7 +10,8 @@ import ../terms/names { is_log, is_name, is_run_of_logs, is_word_char, log_base_
 pub data Formula { at: Size, shape: Shape }
 
 // `subtracted` is a term of a sum, and starts at its minus sign. `negated` is any other minus sign,
-// as in `-n` or `n * -1`.
+// as in `-n` or `n * -1`. A logarithm's argument is Frozen so that a fault can hold it without a
+// copy.
 pub type Shape =
   | number(Rational)
   | size(Text)
@@ -20,7 +21,7 @@ pub type Shape =
   | negated(Formula)
   | inverse(Formula)
   | power(Formula, Formula)
-  | log(FixedBase, Formula)
+  | log(FixedBase, Frozen<Formula>)
 
 // The base of `lg` or `log_3`, of `ln`, or of a plain `log`.
 pub type FixedBase = number(Rational) | natural | unstated
@@ -31,7 +32,8 @@ pub fn Formula.is_constant(self) -> Bool {
     :number(_) => true
     :size(_) => false
     :sum(parts) | :product(parts) => parts.all(part => part.is_constant())
-    :subtracted(inner) | :negated(inner) | :inverse(inner) | :log(_, inner) => inner.is_constant()
+    :subtracted(inner) | :negated(inner) | :inverse(inner) => inner.is_constant()
+    :log(_, inner) => inner.is_constant()
     :power(base, power) => base.is_constant() and power.is_constant()
   }
 }
@@ -42,8 +44,20 @@ pub fn Formula.subtracts(self) -> Bool {
     :number(_) | :size(_) => false
     :subtracted(_) => true
     :sum(parts) | :product(parts) => parts.any(part => part.subtracts())
-    :negated(inner) | :inverse(inner) | :log(_, inner) => inner.subtracts()
+    :negated(inner) | :inverse(inner) => inner.subtracts()
+    :log(_, inner) => inner.subtracts()
     :power(base, power) => power.is_constant() and base.subtracts()
+  }
+}
+
+// Returns the logarithms that aren't inside another.
+pub fn Formula.outer_logs(self) -> List<Formula> {
+  match @shape {
+    :number(_) | :size(_) => []
+    :sum(parts) | :product(parts) => parts.flat_map(part => part.outer_logs())
+    :subtracted(inner) | :negated(inner) | :inverse(inner) => inner.outer_logs()
+    :power(base, power) => base.outer_logs() + power.outer_logs()
+    :log(_, _) => [self]
   }
 }
 
@@ -244,10 +258,10 @@ fn read_log(edit input: Scanner, word: Str) -> Formula {
 // have no exact value, so it's refused in an exponent.
 fn logarithm(at: Size, base: Base, take argument: Formula) -> Formula {
   match base {
-    :fixed(fixed) => Formula { at, shape: :log(fixed, argument) }
+    :fixed(fixed) => Formula { at, shape: :log(fixed, Frozen.of(argument)) }
     :size(name) => {
-      above = Formula { at, shape: :log(:unstated, argument) }
-      below = Formula { at, shape: :log(:unstated, Formula { at, shape: :size(name) }) }
+      above = Formula { at, shape: :log(:unstated, Frozen.of(argument)) }
+      below = Formula { at, shape: :log(:unstated, Frozen.of(Formula { at, shape: :size(name) })) }
       quotient = Formula { at, shape: :product([above, Formula { at, shape: :inverse(below) }]) }
       Formula { at, shape: :sum([quotient, Formula { at, shape: :number(Rational(1)) }]) }
     }
