@@ -20,6 +20,7 @@ import ./costs/syntax { Formula }
 import ./numbers/exponent { Exponent }
 import ./numbers/interval { Interval }
 import ./numbers/primes
+import ./numbers/squaring
 import ./ranking/assumptions
 import ./ranking/escape
 import ./terms/fastest { are_covered, have_reduced_fractions, is_covered, is_sum, is_unbeaten }
@@ -170,7 +171,9 @@ pub fn Cost.power(self, numerator: Int, denominator: Positive = 1) -> Cost fails
 fn Cost.raised(self, power: Exponent) -> Cost fails Refusal {
   if @terms.size > 1 {
     if power.sign() < 0 { fail :sum_in_denominator }
-    if power.to_int() is some(count) { return @multiplied_out(count) }
+    if power.to_int() is some(count) {
+      return squaring.power(self, count, constant(), (a, b) => a.times(b))
+    }
   }
 
   // A sum is within a constant factor of its largest term.
@@ -179,27 +182,15 @@ fn Cost.raised(self, power: Exponent) -> Cost fails Refusal {
   total(powers)
 }
 
-fn Cost.multiplied_out(self, count: Int) -> Cost {
-  var product = constant(), square = copy self, rest = count
-  while rest > 0 {
-    if rest % 2 == 1 { product = product.times(square) }
-    rest /= 2
-    if rest > 0 { square = square.times(square) }
-  }
-
-  product
-}
-
 // Returns the cost's logarithm, which is never less than O(1).
 pub fn Cost.log(self) -> Cost fails Refusal {
   var logs = Set.of([Term.constant()])
   for product in @terms {
     if product.is_within(Term.constant()) { continue }
 
-    for (name, growth) in product.rates {
-      if growth.sign() < 0 { fail :log_of_quotient }
-      level = growth.leading_level() else panic("a term has no constant rate")
-      logs.put(factor(name, level + 1, Exponent(1)))
+    for (part, coefficient) in product.log_parts() {
+      if coefficient.sign() < 0 { fail :log_of_quotient }
+      logs.put(part)
     }
   }
 

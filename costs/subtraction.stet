@@ -55,7 +55,7 @@ fn Counter.count(self, formula: Formula) -> Count fails Fault {
         leading(sum)
       }
       :product(parts) => {
-        var product = weighted(constant(), Interval.around(1.0))
+        var product = count_of_one()
         for part in parts { product = count_times(product, @count(part)) }
         product
       }
@@ -78,7 +78,7 @@ fn Counter.count(self, formula: Formula) -> Count fails Fault {
           exact = Interval.from_exponent(number.constant)
           weighted(cost, exact.raised(Interval.from_exponent(value.constant)))
         } else if value.constant.to_int() is some(whole) and whole >= 0 {
-          count_multiplied_out(@count(base), whole)
+          squaring.power(@count(base), whole, count_of_one(), count_times)
         } else {
           count_raised(@positive_count(base), value.constant)
         }
@@ -122,6 +122,8 @@ fn weighted(cost: Cost, factor: Interval) -> Count {
   Map.of_pairs(cost.terms.map(product => (product, Weight { factor })))
 }
 
+fn count_of_one() -> Count { weighted(constant(), Interval.around(1.0)) }
+
 fn add_weight(edit sum: Count, product: Term, weight: Weight) {
   sum[product] = match sum.get(product) {
     some(earlier) => earlier.joined(weight, earlier.factor.plus(weight.factor))
@@ -144,17 +146,6 @@ fn count_times(first: Count, second: Count) -> Count {
   }
 
   leading(products)
-}
-
-fn count_multiplied_out(base: Count, power: Int) -> Count {
-  var product = weighted(constant(), Interval.around(1.0)), square = copy base, rest = power
-  while rest > 0 {
-    if rest % 2 == 1 { product = count_times(product, square) }
-    rest /= 2
-    if rest > 0 { square = count_times(square, square) }
-  }
-
-  product
 }
 
 // Raises a positive count term by term.
@@ -199,12 +190,11 @@ fn count_log(count: Count, base: Interval) -> Count {
   scale = Interval.around(2.0).log(base).times(spread)
   var logs = Count()
   for product in growing {
-    for (name, growth) in product.rates {
-      if growth.sign() < 0 { continue }
+    for (part, coefficient) in product.log_parts() {
+      if coefficient.sign() < 0 { continue }
 
-      level = growth.leading_level() else panic("a term has no constant rate")
-      weight = Weight { factor: Interval.from_exponent(growth.at(level)).times(scale) }
-      add_weight(edit logs, factor(name, level + 1, Exponent(1)), weight)
+      weight = Weight { factor: Interval.from_exponent(coefficient).times(scale) }
+      add_weight(edit logs, part, weight)
     }
   }
 

@@ -40,6 +40,18 @@ pub fn Term.raised(self, power: Exponent) -> Term? {
   Term(rates)
 }
 
+// Returns the leading part of this term's logarithm in each size, with its coefficient in base 2.
+// For `8^k n^2 log n`, those are `k` with 3 and `log n` with 2.
+pub fn Term.log_parts(self) -> List<(Term, read Exponent)> {
+  var parts = List<(Term, read Exponent)>()
+  for (size, growth) in @rates {
+    level = growth.leading_level() else panic("a term has no constant rate")
+    parts.push((Term.single(size, Rate.single(level + 1, Exponent(1))), growth.exponents[level]))
+  }
+
+  parts
+}
+
 // Returns -1, 0 or 1, as this term is slower than, the same as or faster than the other, when only
 // one size grows.
 pub fn Term.compare_in(self, size: Str, other: Term) -> Int {
