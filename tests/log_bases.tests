@@ -5,11 +5,7 @@ import unicode
 import growth { Name, constant, parse }
 
 import ./letters { subscripts }
-
-// Returns the printed cost, or why the text is refused.
-fn reading(text: Str) -> Text {
-  "{parse(text)}" catch error { error.message }
-}
+import ./reading { reading_without_place }
 
 test "`log_` and a letter of any alphabet is never a size" {
   for code in 0..=0x10FFFF {
@@ -43,15 +39,15 @@ test "it's read or refused just as the written-out cost is" {
   (short, long) = each(spellings)
   for place in places {
     for argument in arguments {
-      expect reading(place.replace("#", short.replace("#", argument)))
-        == reading(place.replace("#", long.replace("#", argument)))
+      expect reading_without_place(place.replace("#", short.replace("#", argument)))
+        == reading_without_place(place.replace("#", long.replace("#", argument)))
     }
   }
 }
 
 test "without parentheses, it takes the one factor after it" {
   (log, factor) = (each("log_B", "log_β", "log_B^2"), each("n", "n^2", "log n", "log_n m"))
-  expect reading("{log} {factor} k") == reading("k {log}({factor})")
+  expect reading_without_place("{log} {factor} k") == reading_without_place("k {log}({factor})")
 }
 
 test "it costs at least 1, and no more than a logarithm to a fixed base" {

@@ -3,11 +3,7 @@
 import growth { ParseError, parse }
 
 import ./evaluating { points, read_formula }
-
-// Returns the printed cost, or where and why the text is refused.
-fn reading(text: Str) -> Text {
-  "{parse(text)}" catch error { "{error.column}: {error.message}" }
-}
+import ./reading { reading, refusal_at }
 
 const near_zero = "this logarithm may be near zero, since its argument has a size but is O(1)"
 
@@ -93,7 +89,7 @@ test "a logarithm is refused as near zero just when its argument has a size and 
   for place in places {
     for spelling in spellings {
       answer = reading(place.replace("#", spelling.replace("#", argument)))
-      expect (answer == "{place.cut('#').0.size + 1}: {near_zero}") == is_near_zero
+      expect (answer == refusal_at(place, near_zero)) == is_near_zero
     }
   }
 }

@@ -2,19 +2,14 @@
 
 import growth { Name, parse, size }
 
+import ./reading { reading, refusal_at }
+
 // A size may stand at each `#`.
 const places = [
   "#", "k #", "# k", "k*#", "k + #", "# + k", "k / #", "# / k", "(#)", "O(#)", "O (#)", "k\n#",
   "sqrt(#)", "log(#)", "log_B(k #)", "2^#", "2^-#", "2^(k + #)", "lg^#(4)", "(log k)^1.5 #",
   "k - #",
 ]
-
-// Returns the printed cost, or where and why the text is refused.
-fn reading(text: Str) -> Text {
-  "{parse(text)}" catch error { "{error.offset}: {error.message}" }
-}
-
-fn refusal(place: Str, message: Str) -> Text { "{place.cut('#').0.size}: {message}" }
 
 // Lists every way to join `count` of the pieces.
 fn runs(pieces: [Str], count: Size) -> List<Text> {
@@ -32,7 +27,7 @@ test "logarithms need spaces between them, wherever they stand" {
     for place in places[..] + ["2#", "log #", "log_1.5#"] {
       for argument in ["", " n", "(n)", " (n)", "^2 n"] {
         expect reading(place.replace("#", "{word}{argument}"))
-          == refusal(place, "put spaces between the logarithms")
+          == refusal_at(place, "put spaces between the logarithms")
       }
     }
   }
@@ -64,7 +59,7 @@ test "a number is refused if it has an exponent, wherever it stands" {
   for place in places[..] + ["n^#", "log^# n", "n^lg(#)", "log_(#) n", "log_(9/#) n"] {
     for exponent in ["6", "0", "+06", "-3", "12n", "+3v", "6.5", "6 n", "6(n)"] {
       expect reading(place.replace("#", "{number}{letter}{exponent}"))
-        == refusal(place, "write the number out, or leave a space after it")
+        == refusal_at(place, "write the number out, or leave a space after it")
     }
   }
 }
@@ -72,7 +67,7 @@ test "a number is refused if it has an exponent, wherever it stands" {
 test "a logarithm's base is such a number, unless the whole of it is a name" {
   (log, exponent) = (each("log", "log_"), each("e6", "E+6", "e-6"))
   expect reading("{log}1.5{exponent} n")
-    == "{log.size}: write the number out, or leave a space after it"
+    == "{log.size + 1}: write the number out, or leave a space after it"
   expect parse("{log}2e6 n") == size("{log}2e6").times(size("n"))
 }
 
@@ -105,8 +100,10 @@ test "Big-O of a part of the formula is refused, wherever it stands" {
   for place in places[..] + ["2#", "log #", "log_1.5#", "(#)^2", "O (#)^2", "lg^#"] {
     for after in ["", " k", " k^2", "(k)^2", " + (k)^2", " + O (k)"] {
       if place == "#" and after == "" { continue }  // That's all of the formula.
-      expect reading(place.replace("#", "O{gap}{group}{after}"))
-        == refusal(place, "O( ) has to wrap the whole formula, and a size named O needs a * here")
+      expect reading(place.replace("#", "O{gap}{group}{after}")) == refusal_at(
+        place,
+        "O( ) has to wrap the whole formula, and a size named O needs a * here",
+      )
     }
   }
 
@@ -114,8 +111,8 @@ test "Big-O of a part of the formula is refused, wherever it stands" {
 }
 
 test "a fault in the parentheses comes before a misplaced O only if the O starts the formula" {
-  expect reading("O (n +) m") == "6: expected a size or a number"
-  expect reading("m O (n +)").starts_with("2: O( ) has to wrap the whole formula")
+  expect reading("O (n +) m") == "7: expected a size or a number"
+  expect reading("m O (n +)").starts_with("3: O( ) has to wrap the whole formula")
 }
 
 test "before a power of what's in parentheses, O is read as any other size is" {

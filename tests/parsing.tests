@@ -1,8 +1,6 @@
 import growth { Fraction, Name, ParseError, at_most, constant, exponential, log, parse, size }
 
-fn tidied(text: Str) -> Text {
-  parse(text).formula() catch error { "{error.column}: {error.message}" }
-}
+import ./reading { reading }
 
 test "a formula means what the same calls do" {
   built = size("n").power(2).times(log("n")).plus(exponential(Fraction(3, 2), "k"))
@@ -11,84 +9,84 @@ test "a formula means what the same calls do" {
 }
 
 test "constants are dropped everywhere but in exponents" {
-  expect tidied("3 (n + 1)^2 / 2") == "n^2"
-  expect tidied("log(5 m n^3)") == "log m + log n"
-  expect tidied("log_2 n") == "log n"
-  expect tidied("2^(n + 1)") == "2^n"
-  expect tidied("2^(2n - k)") == "4^n / 2^k"
-  expect tidied("n^log_2(8) + n^log_4(49)") == "n^3"
-  expect tidied("(2^n)^log_2(3)") == "3^n"
+  expect reading("3 (n + 1)^2 / 2") == "O(n^2)"
+  expect reading("log(5 m n^3)") == "O(log m + log n)"
+  expect reading("log_2 n") == "O(log n)"
+  expect reading("2^(n + 1)") == "O(2^n)"
+  expect reading("2^(2n - k)") == "O(4^n / 2^k)"
+  expect reading("n^log_2(8) + n^log_4(49)") == "O(n^3)"
+  expect reading("(2^n)^log_2(3)") == "O(3^n)"
 }
 
 test "what a cost can't hold is refused, at its place in the text" {
-  expect tidied("n - m") == "3: a cost can't be subtracted"
-  expect tidied("n + 0 m") == "5: a cost can't be zero"
-  expect tidied("k / (m + n)") == "6: can't divide by a sum, as in 1 / (m + n)"
-  expect tidied("n log(n / b)").starts_with("3: can't take the logarithm of one size over another")
-  expect tidied("(n^lg(3))^lg(7)").starts_with("1: can't multiply two irrational exponents")
-  expect tidied(each("n^k", "0^n", "(-2)^n", "99999999999999999999^n")).contains("base has to be")
-  expect tidied(each("2^(n^2)", "2^(m n)", "2^log n", "n^(1/0)", "n^log(3)", "n^lg(0)"))
+  expect reading("n - m") == "3: a cost can't be subtracted"
+  expect reading("n + 0 m") == "5: a cost can't be zero"
+  expect reading("k / (m + n)") == "6: can't divide by a sum, as in 1 / (m + n)"
+  expect reading("n log(n / b)").starts_with("3: can't take the logarithm of one size over another")
+  expect reading("(n^lg(3))^lg(7)").starts_with("1: can't multiply two irrational exponents")
+  expect reading(each("n^k", "0^n", "(-2)^n", "99999999999999999999^n")).contains("base has to be")
+  expect reading(each("2^(n^2)", "2^(m n)", "2^log n", "n^(1/0)", "n^log(3)", "n^lg(0)"))
     .contains("expected an exponent")
-  expect tidied("(".repeat(500)) == "1: a formula can't be nested over 100 deep"
+  expect reading("(".repeat(500)) == "1: a formula can't be nested over 100 deep"
 }
 
 test "some formulas are refused though they have an answer" {
-  expect tidied("n - m / (m + n)") == "3: a cost can't be subtracted"
-  expect tidied("n \u{2212} 1") == "3: expected the end"
-  expect tidied("sqrt(2)^n")
+  expect reading("n - m / (m + n)") == "3: a cost can't be subtracted"
+  expect reading("n \u{2212} 1") == "3: expected the end"
+  expect reading("sqrt(2)^n")
     == "1: an exponential's base has to be a positive number, of up to 18 digits"
-  expect tidied("log(n / p + p)")
+  expect reading("log(n / p + p)")
     == "1: can't take the logarithm of one size over another, as in log(n / m)"
 }
 
 test "some formulas are read with no warning, though another cost may be meant" {
-  expect tidied("n^1/2") == "n"
-  expect tidied("n logB n") == "logB n^2"
-  expect tidied("n lg2 n") == "lg2 n^2"
-  expect tidied("log log(n)^2") == "log log n"
+  expect reading("n^1/2") == "O(n)"
+  expect reading("n logB n") == "O(logB n^2)"
+  expect reading("n lg2 n") == "O(lg2 n^2)"
+  expect reading("log log(n)^2") == "O(log log n)"
 }
 
 test "a B-tree lookup is cheaper than a scan" {
   expect parse("log_B n").compare(each(size("n"), log("n"))) == :grows_slower
   expect parse("m log_B n").compare(parse("m n")) == :grows_slower
-  expect tidied("log_B n + n") == "n"
+  expect reading("log_B n + n") == "O(n)"
 }
 
 test "a logarithm whose base is a size is printed as a quotient" {
-  expect tidied(each("log_B n", "log_B(n)")) == "1 + log n / log B"
-  expect tidied("m log_B n") == "m + m log n / log B"
-  expect tidied("log_n n") == "1"
+  expect reading(each("log_B n", "log_B(n)")) == "O(1 + log n / log B)"
+  expect reading("m log_B n") == "O(m + m log n / log B)"
+  expect reading("log_n n") == "O(1)"
   expect parse("log_B n").simplified(at_most("B", "n")).formula() == "log n / log B"
   expect parse("log_B^2 n").simplified(at_most("B", "n")).formula() == "log^2 n / log^2 B"
 }
 
 test "a logarithm whose base is a size is refused at its place in the text" {
-  expect tidied("log_B") == "6: expected a size or a number"
-  expect tidied(each("log_B + n", "log_B * n")) == "7: expected a size or a number"
-  expect tidied("log_B^2") == "8: expected a size or a number"
-  expect tidied("log_B 2n") == "7: put this argument in parentheses"
-  expect tidied("n^log_b(a)").starts_with("3: expected an exponent")
-  expect tidied("n / log_B n") == "5: can't divide by a sum, as in 1 / (m + n)"
-  expect tidied("m log_B(n / B)").starts_with("3: can't take the logarithm of one size over")
+  expect reading("log_B") == "6: expected a size or a number"
+  expect reading(each("log_B + n", "log_B * n")) == "7: expected a size or a number"
+  expect reading("log_B^2") == "8: expected a size or a number"
+  expect reading("log_B 2n") == "7: put this argument in parentheses"
+  expect reading("n^log_b(a)").starts_with("3: expected an exponent")
+  expect reading("n / log_B n") == "5: can't divide by a sum, as in 1 / (m + n)"
+  expect reading("m log_B(n / B)").starts_with("3: can't take the logarithm of one size over")
 }
 
 test "a logarithm's base is refused if it's a subscript, or stands apart from the underscore" {
-  expect tidied(each("log₂ n", "logₐ n")).ends_with(": expected a size or a number")
-  expect tidied(each("log_ B n", "log_ (2) n")) == "5: expected a base right after the underscore"
+  expect reading(each("log₂ n", "logₐ n")).ends_with(": expected a size or a number")
+  expect reading(each("log_ B n", "log_ (2) n")) == "5: expected a base right after the underscore"
 }
 
 test "words that only resemble a logarithm are sizes" {
   word = each("log_size", "log_fanout", "logn", "nlogn", "log_Bn", "log_B2", "log__", "lg_B")
-  expect tidied("{word} x") == "{word} x"
+  expect reading("{word} x") == "O({word} x)"
   expect parse("{word} x") == size(word).times(size("x"))
 }
 
 test "logarithms that are run together are refused" {
   advice = "put spaces between the logarithms"
-  expect tidied(each("n loglog n", "n lglg n")) == "3: {advice}"
-  expect tidied("logloglog n") == "1: {advice}"
-  expect tidied("m + lnlog n") == "5: {advice}"
-  expect tidied("2^(loglog)") == "4: {advice}"
+  expect reading(each("n loglog n", "n lglg n")) == "3: {advice}"
+  expect reading("logloglog n") == "1: {advice}"
+  expect reading("m + lnlog n") == "5: {advice}"
+  expect reading("2^(loglog)") == "4: {advice}"
 
   expect "{parse("n log log n")}" == "O(n log log n)"
   expect parse("n log log n").compare(parse("n log n")) == :grows_slower
@@ -102,8 +100,8 @@ test "logarithms that are run together aren't a name, unless there's more to the
 
 test "a number in scientific notation is refused" {
   advice = "write the number out, or leave a space after it"
-  expect tidied(each("1e6 n", "1e+06 n", "1.5E6 n", "2.5e-3 n", "2e1", "2e+3v")) == "1: {advice}"
-  expect tidied("n^2e6") == "3: {advice}"
+  expect reading(each("1e6 n", "1e+06 n", "1.5E6 n", "2.5e-3 n", "2e1", "2e+3v")) == "1: {advice}"
+  expect reading("n^2e6") == "3: {advice}"
   expect "{parse("1000000 n")}" == "O(n)"
 }
 
@@ -114,37 +112,37 @@ test "an e is a size, or part of one, unless it joins a number to more digits" {
 }
 
 test "an exponent in superscript is refused, whether it's a digit or a letter" {
-  expect tidied(each("n²", "2ⁿ", "nᵏ", "2ⁿ + n^2")) == "2: expected the end"
-  expect tidied("n 2ⁿ") == "4: expected the end"
+  expect reading(each("n²", "2ⁿ", "nᵏ", "2ⁿ + n^2")) == "2: expected the end"
+  expect reading("n 2ⁿ") == "4: expected the end"
 }
 
 test "a typeset caret is refused" {
-  expect tidied(each("2ˆn", "nˆ2", "nˇ2")) == "2: expected the end"
-  expect tidied("n ˆ 2") == "3: expected the end"
-  expect tidied("logˆ2 n") == "4: expected a size or a number"
+  expect reading(each("2ˆn", "nˆ2", "nˇ2")) == "2: expected the end"
+  expect reading("n ˆ 2") == "3: expected the end"
+  expect reading("logˆ2 n") == "4: expected a size or a number"
   expect Name.of("nˆ2") is none
 }
 
 test "a space may follow the opening O" {
-  expect tidied("O (n)") == "n"
+  expect reading("O (n)") == "O(n)"
   expect parse("O (n)").compare(size("n")) == :same
 }
 
 const misplaced_o = "O( ) has to wrap the whole formula, and a size named O needs a * here"
 
 test "an O that doesn't wrap the whole formula is a size, or is refused" {
-  expect tidied(each("O n", "O(O n)", "O * (n)")) == "O n"
-  expect tidied("O (log n)^1.5") == "O (log n)^1.5"
-  expect tidied("O(O (n))") == "3: {misplaced_o}"
-  expect tidied("O (m + n) k") == "1: {misplaced_o}"
-  expect tidied("Out (n)") == "Out n"
-  expect tidied("O(n) + m") == "6: expected the end"
+  expect reading(each("O n", "O(O n)", "O * (n)")) == "O(O n)"
+  expect reading("O (log n)^1.5") == "O(O (log n)^1.5)"
+  expect reading("O(O (n))") == "3: {misplaced_o}"
+  expect reading("O (m + n) k") == "1: {misplaced_o}"
+  expect reading("Out (n)") == "O(Out n)"
+  expect reading("O(n) + m") == "6: expected the end"
 }
 
 test "an O before parentheses that hold only part of the formula is refused" {
-  expect tidied(each("O (n) + O (m)", "O (n) + m")) == "1: {misplaced_o}"
-  expect tidied(each("n O (log n)", "2^O (n)")) == "3: {misplaced_o}"
-  expect tidied("n O (m") == "7: expected `)`"
+  expect reading(each("O (n) + O (m)", "O (n) + m")) == "1: {misplaced_o}"
+  expect reading(each("n O (log n)", "2^O (n)")) == "3: {misplaced_o}"
+  expect reading("n O (m") == "7: expected `)`"
 }
 
 test "an O before parentheses is a size if there's a * before them, or a ^ after" {
@@ -159,8 +157,8 @@ test "an O before parentheses is a size if there's a * before them, or a ^ after
 }
 
 test "powers after an O nest as deep as others" {
-  expect tidied("O (".repeat(99) + "n" + ")^1".repeat(99)) == "O^99 n"
-  expect tidied("O (".repeat(100_000)) == "1: a formula can't be nested over 100 deep"
+  expect reading("O (".repeat(99) + "n" + ")^1".repeat(99)) == "O(O^99 n)"
+  expect reading("O (".repeat(100_000)) == "1: a formula can't be nested over 100 deep"
 }
 
 const constant_bases = ["2", "1.5", "(2)", "(3/2)", "(1 + 1)", "sqrt(2)", "lg(8)", "log_3(9)"]
@@ -169,7 +167,8 @@ const followers = ["n", " n", "(n + 1)", " (m + n)", " log n", "α"]
 
 test "a power of constants needs parentheses or a * before the next factor" {
   (base, power, next) = (each(constant_bases), each(constant_powers), each(followers))
-  expect tidied("{base}^{power}{next}").ends_with("use parentheses to show where the exponent ends")
+  expect reading("{base}^{power}{next}")
+    .ends_with("use parentheses to show where the exponent ends")
 
   for clear in ["{base}^({power}){next}", "({base}^{power}){next}", "{base}^{power} *{next}"] {
     expect parse(clear) == parse(next)
@@ -197,7 +196,7 @@ test "a printed cost reads back as itself" (factors: [Factor; 7]) {
 
     // The last three bases, and the last three powers, have irrational exponents.
     if factor.base >= 6 and factor.power >= 7 {
-      expect tidied(written).contains("can't multiply two irrational exponents")
+      expect reading(written).contains("can't multiply two irrational exponents")
       continue
     }
 
@@ -229,9 +228,9 @@ test "any run of tokens is read or refused" (picks: [Token; 6]) {
 }
 
 test "logarithms whose base is a size nest as deep as others" {
-  expect tidied("log_n(n ".repeat(99) + ")".repeat(99)) == "1"
-  expect tidied("log_n ".repeat(99) + "n").starts_with("583: this logarithm may be near zero")
-  expect tidied("log_n ".repeat(100) + "n") == "1: a formula can't be nested over 100 deep"
+  expect reading("log_n(n ".repeat(99) + ")".repeat(99)) == "O(1)"
+  expect reading("log_n ".repeat(99) + "n").starts_with("583: this logarithm may be near zero")
+  expect reading("log_n ".repeat(100) + "n") == "1: a formula can't be nested over 100 deep"
 }
 
 // The fuzzer took this for an endless loop. It's a sum of two logarithms, multiplied out.
@@ -241,21 +240,21 @@ test "a high power of a sum has all of its terms" {
 
 test "a power of a sum that's too large for an Int is taken term by term" {
   power = "10000000000000000000"
-  expect tidied("{each("(m + n)", "(m + n - 1)")}^{power}") == "m^{power} + n^{power}"
+  expect reading("{each("(m + n)", "(m + n - 1)")}^{power}") == "O(m^{power} + n^{power})"
 }
 
 test "a logarithm's base may be a number or a fraction in parentheses" {
   expect parse(each("n^log_(3)(9)", "n^log_(3/2)(2.25)")).formula() == "n^2"
-  expect tidied("log_(m) n") == "6: expected a number"
+  expect reading("log_(m) n") == "6: expected a number"
 }
 
 test "a cost reads back up to the parser's limits, and past them it's refused" {
   var deep = parse("n")
   for _ in 0..99 { deep = deep.log() }
   expect parse(deep.formula()) == deep
-  expect tidied(deep.log().formula()) == "1: a formula can't be nested over 100 deep"
+  expect reading(deep.log().formula()) == "1: a formula can't be nested over 100 deep"
 
   long = parse("n^1" + "0".repeat(4_999))
   expect parse(long.formula()) == long
-  expect tidied(long.power(10).formula()) == "3: a number can't have over 5000 digits"
+  expect reading(long.power(10).formula()) == "3: a number can't have over 5000 digits"
 }

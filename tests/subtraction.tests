@@ -2,10 +2,7 @@
 
 import growth { Fraction, Recurrence, parse }
 
-// Returns the printed cost, or where and why the text is refused.
-fn reading(text: Str) -> Text {
-  "{parse(text)}" catch error { "{error.column}: {error.message}" }
-}
+import ./reading { reading }
 
 // The text has a `!` before the minus sign that's to blame.
 fn expect_refused(marked: Str) {

@@ -2,10 +2,7 @@
 
 import growth { parse }
 
-// Returns the printed cost, or where and why the text is refused.
-fn reading(text: Str) -> Text {
-  "{parse(text)}" catch error { "{error.column}: {error.message}" }
-}
+import ./reading { reading, reading_without_place, refusal_at }
 
 fn no_function(name: Str) -> Text {
   "there's no function named {name}, so leave a space for a product"
@@ -88,10 +85,6 @@ const bare_places = [
   "log(sqrt #)",
 ]
 
-fn reading_without_place(text: Str) -> Text {
-  "{parse(text)}" catch error { error.message }
-}
-
 test "a space may be left out just when the name is a factor, and a size in the parentheses" (
   pieces: [Piece; 2],
 ) {
@@ -105,13 +98,12 @@ test "a space may be left out just when the name is a factor, and a size in the 
       expect reading_without_place(text)
         == reading_without_place(place.replace("#", "{name} {group}"))
     } else {
-      expect reading(text) == "{place.cut('#').0.size + 1}: {no_function(name)}"
+      expect reading(text) == refusal_at(place, no_function(name))
     }
   }
 
   for place in bare_places {
-    expect reading(place.replace("#", name + group))
-      == "{place.cut('#').0.size + 1}: {two_meanings(name)}"
+    expect reading(place.replace("#", name + group)) == refusal_at(place, two_meanings(name))
   }
 }
 
