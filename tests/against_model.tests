@@ -1,21 +1,28 @@
 // The seeds are fixed, since the model only tries so many curves. If it misses an escape that the
 // package finds, check the escape by hand, and give the model more curves.
 
-import growth { Assumptions, parse }
+import growth { Assumptions, Cost, parse }
 import random { Rng }
 
 import ./model {
-  Curve, Family, Pool, can_escape, formula, log_of_three, multiples, names, one, outgrows,
-  random_term,
+  Bound, Curve, Family, Pool, Term, can_escape, formula, log_of_three, multiples, names, one,
+  outgrows, random_term,
 }
 
 pub fn random_order(edit rng: Rng, sizes: Size) -> List<(Int, Int)> {
   List.filled_by(rng.below(2 * sizes - 1), _ => (rng.below(sizes), rng.below(sizes)))
 }
 
-pub fn assume(ordered: [(Int, Int)]) -> Assumptions {
+pub fn cost_of(terms: [Term]) -> Cost { parse(terms.map(formula).join(" + ")) }
+
+// States the model's order and bounds to the package.
+pub fn assume_modeled(ordered: [(Int, Int)], bounds: [Bound] = []) -> Assumptions {
   var given = Assumptions()
   for (smaller, larger) in ordered { given = given.and_at_most(names[smaller], names[larger]) }
+  for bound in bounds {
+    given = given.and_within(cost_of(bound.small), cost_of(bound.large))
+  }
+
   given
 }
 
@@ -31,7 +38,7 @@ fn check_bounds(rounds: Int, sizes: Size, pool: Pool, choices: [Curve]) -> Int {
     if rivals.size < 2 { continue }
 
     (left, right) = (parse(formula(term)), parse(rivals.map(formula).join(" + ")))
-    is_bounded = left.is_within(right, assume(ordered))
+    is_bounded = left.is_within(right, assume_modeled(ordered))
     if is_bounded { bounded += 1 }
     if is_bounded == can_escape(term, rivals, ordered, choices) {
       disagreements.add("{left} within {right}, given {ordered}, was {is_bounded}\n")
@@ -103,7 +110,7 @@ fn check_drop(edit rng: Rng, sizes: Size, pool: Pool) -> Bool {
   ordered = random_order(edit rng, sizes)
 
   (left, right) = (parse(formula(a)), parse(formula(b)))
-  sum = left.plus(right).simplified(assume(ordered))
+  sum = left.plus(right).simplified(assume_modeled(ordered))
   choices = Family { log: [-4, 0, 4] }.curves()
   match (can_escape(a, [b], ordered, choices), can_escape(b, [a], ordered, choices)) {
     (true, true) => expect sum == left.plus(right) and sum != left and sum != right
@@ -170,7 +177,7 @@ fn check_planted_escape(edit rng: Rng, sizes: Size, pool: Pool, choices: [Curve]
   if rivals.is_empty() { return }
 
   (left, right) = (parse(formula(term)), parse(rivals.map(formula).join(" + ")))
-  expect not left.is_within(right, assume(ordered))
+  expect not left.is_within(right, assume_modeled(ordered))
 }
 
 test "a sum never bounds a term that the model has seen outgrow it" {

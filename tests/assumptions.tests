@@ -1,6 +1,6 @@
-import growth { Assumptions, at_most, parse }
+import growth { at_most, parse }
 
-fn simplified(text: Str, given: Assumptions) -> Text { parse(text).simplified(given).formula() }
+import ./stating { simplified }
 
 test "a term in a smaller size is dropped" {
   given = at_most("m", "n")

@@ -2,22 +2,9 @@
 
 import growth { Amount, Assumptions, Cost, at_most, constant, parse, size, within }
 
-import ./laws { Factor, Letter, Recipe, build }
+import ./drawing { Factor, Letter, Recipe, Statement, assume_drawn, build }
 
-type Statement = order(Letter, Letter) | bound(Recipe, Recipe)
 type Statements = [Statement; 3]
-
-fn assume(statements: [Statement]) -> Assumptions {
-  var given = Assumptions()
-  for statement in statements {
-    given = match statement {
-      :order(smaller, larger) => given.and_at_most(smaller.name, larger.name)
-      :bound(small, large) => given.and_within(build(small), build(large))
-    }
-  }
-
-  given
-}
 
 // Returns what each kind of call says about two costs.
 fn answers(a: Cost, b: Cost, given: Assumptions) -> List<Text> {
@@ -34,11 +21,12 @@ test "reordering or repeating assumptions changes no answer" (
   costs: [Recipe; 2],
 ) {
   (a, b) = (build(costs[0]), build(costs[1]))
-  expect answers(a, b, assume(stated.reversed() + stated)) == answers(a, b, assume(stated))
+  expect answers(a, b, assume_drawn(stated.reversed() + stated))
+    == answers(a, b, assume_drawn(stated))
 }
 
 test "adding a bound that follows changes no answer" (stated: Statements, costs: [Recipe; 4]) {
-  given = assume(stated)
+  given = assume_drawn(stated)
   [a, b, c, d] = costs.map(build) else panic("there are four")
   large = if c.is_within(d, given) { d } else { c.plus(d).simplified(given) }
   expect answers(a, b, given.and_within(c, large)) == answers(a, b, given)
@@ -49,13 +37,13 @@ test "a cost stays within another as assumptions are added" (
   costs: [Recipe; 2],
 ) {
   (a, b) = (build(costs[0]), build(costs[1]))
-  verdicts = List.filled_by(5, count => a.is_within(b, assume(stated[..count])))
+  verdicts = List.filled_by(5, count => a.is_within(b, assume_drawn(stated[..count])))
   expect verdicts.is_sorted()
 }
 
 test "what follows from two bounds is found" (stated: Statement, costs: [Recipe; 4]) {
   [a, b, c, d] = costs.map(build) else panic("there are four")
-  given = assume([stated]).and_within(a, b).and_within(c, d)
+  given = assume_drawn([stated]).and_within(a, b).and_within(c, d)
   expect a.is_within(b, given) and c.is_within(d, given)
   expect a.plus(c).is_within(b.plus(d), given)
   expect a.times(c).is_within(b.times(d), given)
@@ -71,7 +59,7 @@ test "under bounds, no order of additions changes the printed form, and no growt
   stated: Statements,
   costs: [Recipe; 3],
 ) {
-  given = assume(stated)
+  given = assume_drawn(stated)
   [a, b, c] = costs.map(build) else panic("there are three")
   sum = a.plus(b).plus(c)
   simpler = sum.simplified(given)
@@ -82,7 +70,7 @@ test "under bounds, no order of additions changes the printed form, and no growt
 }
 
 test "no bounds on other sizes make a size constant, or equal to another" (stated: Statements) {
-  given = assume(stated)
+  given = assume_drawn(stated)
   expect size("x").compare(constant(), given) == :grows_faster
   expect not size("x").is_within(size("n"), given)
 }
@@ -106,8 +94,8 @@ test "an amount goes into an exponential just when it's O(1), however that's sta
   })
 
   (cost, amount) = (parse("2^x"), build(recipe).over(size("n")))
-  for given in [assume(stated), assume(rewritten)] {
-    if amount.is_within(constant(), assume(stated)) {
+  for given in [assume_drawn(stated), assume_drawn(rewritten)] {
+    if amount.is_within(constant(), assume_drawn(stated)) {
       expect cost.substitute("x", :about(amount), given) == constant()
     } else {
       expect cost.substitute("x", :about(amount), given) fails :inexact_exponent
@@ -123,7 +111,7 @@ test "an amount that's O(1) is never refused, and gives what 1 would" (
   letter: Letter,
 ) {
   (body, cost) = (build(costs[0]), build(costs[1]).over(size(letter.name)))
-  bounded = assume([stated]).and_within(cost, constant())
+  bounded = assume_drawn([stated]).and_within(cost, constant())
   (amount, at_one) = (Amount.about(cost), body.substitute("n", :about(constant())))
 
   // With the second, the amount ties with 1.

@@ -1,9 +1,8 @@
 // The seeds are fixed, as they are in against_model.tests, and for the same reason.
 
-import growth { Assumptions, Cost, parse }
 import random { Rng }
 
-import ./against_model { assume, random_order }
+import ./against_model { assume_modeled, cost_of, random_order }
 import ./model {
   Bound, Curve, Family, Pool, Term, can_escape, formula, log_of_three, multiples, one, outgrows,
   random_term,
@@ -31,17 +30,6 @@ fn random_bound(edit rng: Rng, sizes: Size, pool: Pool) -> Bound {
   }
 }
 
-fn cost_of(terms: [Term]) -> Cost { parse(terms.map(formula).join(" + ")) }
-
-fn assume_all(ordered: [(Int, Int)], bounds: [Bound]) -> Assumptions {
-  var given = assume(ordered)
-  for bound in bounds {
-    given = given.and_within(cost_of(bound.small), cost_of(bound.large))
-  }
-
-  given
-}
-
 // Tries terms against sums that don't bound them without bounds. Expects the bounds to change a
 // fair share of the answers, but not all.
 fn check_rankings(rounds: Int, sizes: Size, pool: Pool, choices: [Curve]) {
@@ -53,10 +41,10 @@ fn check_rankings(rounds: Int, sizes: Size, pool: Pool, choices: [Curve]) {
     bounds = List.filled_by(1 + rng.below(sizes + 1), _ => random_bound(edit rng, sizes, pool))
 
     (left, right) = (cost_of([term]), cost_of(rivals))
-    if left.is_within(right, assume(ordered)) { continue }
+    if left.is_within(right, assume_modeled(ordered)) { continue }
 
     tried += 1
-    is_bounded = left.is_within(right, assume_all(ordered, bounds))
+    is_bounded = left.is_within(right, assume_modeled(ordered, bounds))
     if is_bounded { bounded += 1 }
     if is_bounded == can_escape(term, rivals, ordered, choices, bounds) {
       stated = bounds.map(bound => "{cost_of(bound.small)} within {cost_of(bound.large)}")
@@ -132,7 +120,7 @@ fn check_planted_escape(edit rng: Rng, sizes: Size, pool: Pool, choices: [Curve]
     random_sum(edit rng, 8, sizes, pool).filter(rival => outgrows(term, rival, picks, choices))
   if rivals.is_empty() { return }
 
-  expect not cost_of([term]).is_within(cost_of(rivals), assume_all(ordered, bounds))
+  expect not cost_of([term]).is_within(cost_of(rivals), assume_modeled(ordered, bounds))
 }
 
 test "bounds never put a term within a sum that the model has seen it outgrow while they held" {

@@ -2,39 +2,12 @@
 
 import growth { Assumptions, Cost, constant, parse }
 
-pub type Letter = k | m | n
+import ./drawing { Letter, Recipe, Statement, assume_drawn, build }
 
-pub table Shape | pattern: Str {
-  linear        | "#"
-  square        | "#^2"
-  root          | "sqrt(#)"
-  karatsuba     | "#^lg(3)"
-  log           | "log #"
-  log_log       | "log log #"
-  doubling      | "2^#"
-  tripling      | "3^#"
-  inverse       | "1 / #"
-  inverse_log   | "1 / log #"
-}
-
-pub data Factor { shape: Shape, letter: Letter }
-pub type Recipe = [[Factor?; 3]; 2]
 type Pairs = [(Letter, Letter); 3]
 
-pub fn build(recipe: Recipe) -> Cost {
-  terms = recipe.map(factors => {
-    factors
-      .map(factor => factor.map(f => f.shape.pattern.replace("#", f.letter.name)) else "1")
-      .join(" * ")
-  })
-
-  parse(terms.join(" + "))
-}
-
-fn assume(pairs: Pairs) -> Assumptions {
-  var given = Assumptions()
-  for (smaller, larger) in pairs { given = given.and_at_most(smaller.name, larger.name) }
-  given
+fn order_of(pairs: Pairs) -> Assumptions {
+  assume_drawn(pairs.map(((smaller, larger)) => Statement.order(smaller, larger)))
 }
 
 test "adding a cost to itself doesn't change its printed form" (recipe: Recipe) {
@@ -46,7 +19,7 @@ test "no order or grouping of additions changes the printed form" (
   recipes: [Recipe; 3],
   pairs: Pairs,
 ) {
-  (costs, given) = (recipes.map(build), assume(pairs))
+  (costs, given) = (recipes.map(build), order_of(pairs))
   sum = costs[0].plus(costs[1].plus(costs[2]))
   for [a, b, c] in [[0, 1, 2], [0, 2, 1], [1, 0, 2], [1, 2, 0], [2, 0, 1], [2, 1, 0]] {
     partial = costs[a].plus(costs[b])
@@ -63,7 +36,7 @@ test "the terms that are kept still bound those that were dropped" (
 ) {
   sum = build(a).plus(build(b))
   expect build(a).is_within(sum) and build(b).is_within(sum)
-  expect sum.simplified(assume(pairs)).compare(sum, assume(pairs)) == :same
+  expect sum.simplified(order_of(pairs)).compare(sum, order_of(pairs)) == :same
 }
 
 test "multiplication distributes over addition" (a: Recipe, b: Recipe, c: Recipe) {
@@ -73,12 +46,12 @@ test "multiplication distributes over addition" (a: Recipe, b: Recipe, c: Recipe
 
 test "a product is within the sum of the squares" (a: Recipe, b: Recipe, pairs: Pairs) {
   (x, y) = (build(a), build(b))
-  expect x.times(y).is_within(x.power(2).plus(y.power(2)), assume(pairs))
+  expect x.times(y).is_within(x.power(2).plus(y.power(2)), order_of(pairs))
 }
 
 test "the slightest extra growth is noticed" (recipe: Recipe, letter: Letter, pairs: Pairs) {
   larger = build(recipe).times(parse("(log log log {letter.name})^0.001"))
-  expect larger.compare(build(recipe), assume(pairs)) == :grows_faster
+  expect larger.compare(build(recipe), order_of(pairs)) == :grows_faster
 }
 
 test "renaming a size is like assuming that it equals the other" (recipe: Recipe) {

@@ -1,17 +1,4 @@
-import growth { Ranking, parse }
-
-// Also checks that the opposite comparison gives the opposite answer.
-fn rank(left: Str, right: Str) -> Ranking {
-  ranking = parse(left).compare(parse(right))
-  opposite: Ranking = match ranking {
-    :grows_slower => :grows_faster
-    :grows_faster => :grows_slower
-    :same | :incomparable => ranking
-  }
-
-  expect parse(right).compare(parse(left)) == opposite
-  ranking
-}
+import ./stating { rank }
 
 test "the textbook's ladder is in order" {
   ladder = [

@@ -1,4 +1,4 @@
-// Lets a test write assumptions as text.
+// Lets a test write assumptions, and the costs that it ranks or simplifies, as text.
 
 import growth { Assumptions, Ranking, parse }
 
@@ -18,8 +18,17 @@ pub fn assume(statements: Str) -> Assumptions {
   given
 }
 
-pub fn rank(left: Str, right: Str, given: Assumptions) -> Ranking {
-  parse(left).compare(parse(right), given)
+// Also checks that the opposite comparison gives the opposite answer.
+pub fn rank(left: Str, right: Str, given: Assumptions = Assumptions()) -> Ranking {
+  ranking = parse(left).compare(parse(right), given)
+  opposite: Ranking = match ranking {
+    :grows_slower => :grows_faster
+    :grows_faster => :grows_slower
+    :same | :incomparable => ranking
+  }
+
+  expect parse(right).compare(parse(left), given) == opposite
+  ranking
 }
 
 pub fn simplified(text: Str, given: Assumptions) -> Text { parse(text).simplified(given).formula() }

@@ -17,7 +17,7 @@ type Monomial { is_subtracted: Bool, coefficient: Int where 1 <= it <= 3, m: Sma
 type Sum = [Monomial; 3]
 type Count { products: [[Sum; 2]; 2], is_difference: Bool }
 
-// Writes the count out, or else strikes out what's subtracted, as the ticket's author did by hand.
+// Writes the count out, either in full or with its subtracted terms struck out.
 fn Count.written(self, is_struck_out: Bool) -> Text {
   products = @products.map(sums => sums.map(sum => "({sum_text(sum, is_struck_out)})").join(" "))
   if not @is_difference { return products.join(" + ") }
