@@ -1,8 +1,11 @@
-// Letters in superscript or subscript, in every alphabet.
+// Letters in superscript or subscript, in every alphabet, and loose marks such as the typeset
+// caret.
 
 import unicode
 
 import growth { Name, ParseError, parse, size }
+
+import ./reading { reading }
 
 pub const subscripts = "ₐₑₒₓₔₕₖₗₘₙₚₛₜᵢᵣᵤᵥⱼᵦᵧᵨᵩᵪ𞁑𞁒𞁓𞁔𞁕𞁖𞁗𞁘𞁙𞁚𞁛𞁜𞁝𞁞𞁟𞁠𞁡𞁢𞁣𞁤𞁥𞁦𞁧𞁨𞁩𞁪"
 
@@ -22,6 +25,18 @@ fn is_raised(letter: Char) -> Bool {
     and unicode.nfkd("{letter}").chars.any(plain => {
       unicode.category(plain) is :lowercase_letter | :uppercase_letter
     })
+}
+
+test "an exponent in superscript is refused, whether it's a digit or a letter" {
+  expect reading(each("n²", "2ⁿ", "nᵏ", "2ⁿ + n^2")) == "2: expected the end"
+  expect reading("n 2ⁿ") == "4: expected the end"
+}
+
+test "a typeset caret is refused" {
+  expect reading(each("2ˆn", "nˆ2", "nˇ2")) == "2: expected the end"
+  expect reading("n ˆ 2") == "3: expected the end"
+  expect reading("logˆ2 n") == "4: expected a size or a number"
+  expect Name.of("nˆ2") is none
 }
 
 const places = [

@@ -2,10 +2,39 @@
 
 import unicode
 
-import growth { Name, constant, parse }
+import growth { Name, at_most, constant, log, parse, size }
 
 import ./letters { subscripts }
-import ./reading { reading_without_place }
+import ./reading { reading, reading_without_place }
+
+test "a B-tree lookup is cheaper than a scan" {
+  expect parse("log_B n").compare(each(size("n"), log("n"))) == :grows_slower
+  expect parse("m log_B n").compare(parse("m n")) == :grows_slower
+  expect reading("log_B n + n") == "O(n)"
+}
+
+test "a logarithm whose base is a size is printed as a quotient" {
+  expect reading(each("log_B n", "log_B(n)")) == "O(1 + log n / log B)"
+  expect reading("m log_B n") == "O(m + m log n / log B)"
+  expect reading("log_n n") == "O(1)"
+  expect parse("log_B n").simplified(at_most("B", "n")).formula() == "log n / log B"
+  expect parse("log_B^2 n").simplified(at_most("B", "n")).formula() == "log^2 n / log^2 B"
+}
+
+test "a logarithm whose base is a size is refused at its place in the text" {
+  expect reading("log_B") == "6: expected a size or a number"
+  expect reading(each("log_B + n", "log_B * n")) == "7: expected a size or a number"
+  expect reading("log_B^2") == "8: expected a size or a number"
+  expect reading("log_B 2n") == "7: put this argument in parentheses"
+  expect reading("n^log_b(a)").starts_with("3: expected an exponent")
+  expect reading("n / log_B n") == "5: can't divide by a sum, as in 1 / (m + n)"
+  expect reading("m log_B(n / B)").starts_with("3: can't take the logarithm of one size over")
+}
+
+test "a logarithm's base is refused if it's a subscript, or stands apart from the underscore" {
+  expect reading(each("log₂ n", "logₐ n")).ends_with(": expected a size or a number")
+  expect reading(each("log_ B n", "log_ (2) n")) == "5: expected a base right after the underscore"
+}
 
 test "`log_` and a letter of any alphabet is never a size" {
   for code in 0..=0x10FFFF {
@@ -46,8 +75,8 @@ test "it's read or refused just as the written-out cost is" {
 }
 
 test "without parentheses, it takes the one factor after it" {
-  (log, factor) = (each("log_B", "log_β", "log_B^2"), each("n", "n^2", "log n", "log_n m"))
-  expect reading_without_place("{log} {factor} k") == reading_without_place("k {log}({factor})")
+  (name, factor) = (each("log_B", "log_β", "log_B^2"), each("n", "n^2", "log n", "log_n m"))
+  expect reading_without_place("{name} {factor} k") == reading_without_place("k {name}({factor})")
 }
 
 test "it costs at least 1, and no more than a logarithm to a fixed base" {
@@ -71,4 +100,10 @@ test "however a base is attached, the text costs no more than `log n`, or is ref
       expect cost.is_within(parse("log n"))
     }
   }
+}
+
+test "logarithms whose base is a size nest as deep as others" {
+  expect reading("log_n(n ".repeat(99) + ")".repeat(99)) == "O(1)"
+  expect reading("log_n ".repeat(99) + "n").starts_with("583: this logarithm may be near zero")
+  expect reading("log_n ".repeat(100) + "n") == "1: a formula can't be nested over 100 deep"
 }

@@ -21,6 +21,23 @@ fn runs(pieces: [Str], count: Size) -> List<Text> {
   joined
 }
 
+test "logarithms that are run together are refused" {
+  advice = "put spaces between the logarithms"
+  expect reading(each("n loglog n", "n lglg n")) == "3: {advice}"
+  expect reading("logloglog n") == "1: {advice}"
+  expect reading("m + lnlog n") == "5: {advice}"
+  expect reading("2^(loglog)") == "4: {advice}"
+
+  expect "{parse("n log log n")}" == "O(n log log n)"
+  expect parse("n log log n").compare(parse("n log n")) == :grows_slower
+}
+
+test "logarithms that are run together aren't a name, unless there's more to the word" {
+  expect Name.of(each("loglog", "lnln")) is none
+  expect Name.of(each("loglogn", "loglog_size", "catalog")) is not none
+  expect "{parse("catalog n")}" == "O(catalog n)"
+}
+
 test "logarithms need spaces between them, wherever they stand" {
   count = each(2..=4)
   for word in runs(["log", "lg", "ln"], count) {
@@ -50,6 +67,25 @@ test "anything more in the word makes it a size" {
   word = each("#n", "n#", "#2", "#_", "#_B", "#_size", "#ₐ", "Log#", "log2#", "log_#", "sqrt#")
     .replace("#", each("loglog", "lglg", "lnlglog"))
   expect parse("{word} n") == size(word).times(size("n"))
+}
+
+test "words that only resemble a logarithm are sizes" {
+  word = each("log_size", "log_fanout", "logn", "nlogn", "log_Bn", "log_B2", "log__", "lg_B")
+  expect reading("{word} x") == "O({word} x)"
+  expect parse("{word} x") == size(word).times(size("x"))
+}
+
+test "a number in scientific notation is refused" {
+  advice = "write the number out, or leave a space after it"
+  expect reading(each("1e6 n", "1e+06 n", "1.5E6 n", "2.5e-3 n", "2e1", "2e+3v")) == "1: {advice}"
+  expect reading("n^2e6") == "3: {advice}"
+  expect "{parse("1000000 n")}" == "O(n)"
+}
+
+test "an e is a size, or part of one, unless it joins a number to more digits" {
+  expect "{parse(each("2e + 3v", "2e+v"))}" == "O(e + v)"
+  expect "{parse("2 e6")}" == "O(e6)"
+  expect "{parse("n2e6")}" == "O(n2e6)"
 }
 
 const numbers = ["1", "25", "007", "1.5", "2.", "0.25"]
@@ -90,6 +126,44 @@ test "digits in a name aren't a number" {
   expect parse("{name}+6") == size(name)
 }
 
+const misplaced_o = "O( ) has to wrap the whole formula, and a size named O needs a * here"
+
+test "a space may follow the opening O" {
+  expect reading("O (n)") == "O(n)"
+  expect parse("O (n)").compare(size("n")) == :same
+}
+
+test "an O that doesn't wrap the whole formula is a size, or is refused" {
+  expect reading(each("O n", "O(O n)", "O * (n)")) == "O(O n)"
+  expect reading("O (log n)^1.5") == "O(O (log n)^1.5)"
+  expect reading("O(O (n))") == "3: {misplaced_o}"
+  expect reading("O (m + n) k") == "1: {misplaced_o}"
+  expect reading("Out (n)") == "O(Out n)"
+  expect reading("O(n) + m") == "6: expected the end"
+}
+
+test "an O before parentheses that hold only part of the formula is refused" {
+  expect reading(each("O (n) + O (m)", "O (n) + m")) == "1: {misplaced_o}"
+  expect reading(each("n O (log n)", "2^O (n)")) == "3: {misplaced_o}"
+  expect reading("n O (m") == "7: expected `)`"
+}
+
+test "an O before parentheses is a size if there's a * before them, or a ^ after" {
+  expect "{parse("O (n + m)")}" == "O(m + n)"
+  expect "{parse("O * (m + n)")}" == "O(O m + O n)"
+  expect "{parse("O (n)^2")}" == "O(O n^2)"
+
+  factor = each("(log n)^1.5", "(4/3)^n")
+  cost = parse("O * {factor}")
+  expect "{cost}" == "O(O {factor})"
+  expect parse(each("{cost}", cost.formula())) == cost
+}
+
+test "powers after an O nest as deep as others" {
+  expect reading("O (".repeat(99) + "n" + ")^1".repeat(99)) == "O(O^99 n)"
+  expect reading("O (".repeat(100_000)) == "1: a formula can't be nested over 100 deep"
+}
+
 const gaps = [" ", "   ", "\t", "\n"]
 
 // Some have a `^` after an inner parenthesis, which doesn't count.
@@ -100,10 +174,7 @@ test "Big-O of a part of the formula is refused, wherever it stands" {
   for place in places[..] + ["2#", "log #", "log_1.5#", "(#)^2", "O (#)^2", "lg^#"] {
     for after in ["", " k", " k^2", "(k)^2", " + (k)^2", " + O (k)"] {
       if place == "#" and after == "" { continue }  // That's all of the formula.
-      expect reading(place.replace("#", "O{gap}{group}{after}")) == refusal_at(
-        place,
-        "O( ) has to wrap the whole formula, and a size named O needs a * here",
-      )
+      expect reading(place.replace("#", "O{gap}{group}{after}")) == refusal_at(place, misplaced_o)
     }
   }
 
@@ -112,7 +183,7 @@ test "Big-O of a part of the formula is refused, wherever it stands" {
 
 test "a fault in the parentheses comes before a misplaced O only if the O starts the formula" {
   expect reading("O (n +) m") == "7: expected a size or a number"
-  expect reading("m O (n +)").starts_with("3: O( ) has to wrap the whole formula")
+  expect reading("m O (n +)") == "3: {misplaced_o}"
 }
 
 test "before a power of what's in parentheses, O is read as any other size is" {
