@@ -83,16 +83,40 @@ pub fn parse(text: Str) -> Formula {
 
 // Reads a formula in `O( )`. Reads nothing, and returns none, if the formula isn't wrapped.
 fn read_wrapped(edit input: Scanner) -> Formula? {
-  if input.eat_token("O(") { return read_group(edit input) }
-
   var ahead = copy input
-  if not (ahead.eat_token("O") and ahead.eat_token("(")) { return none }
-  inner = read_group(edit ahead)
+  if not ahead.eat_token("O") { return none }
+  kind = kind_of_o(ahead)
+  if not ahead.eat_token("(") { return none }
 
-  // If more follows, this O may be a size, as it is in the printed formula `O (log n)^1.5`.
-  if ahead.skip_to_token() is not none { return none }
+  // This is read even if it isn't the whole formula, so that a fault in it wins over a misplaced O.
+  inner = read_group(edit ahead)
+  if not kind.wraps { return none }
   input = ahead
   inner
+}
+
+// `O` is both Big-O and a valid name, so what follows it decides. An O that `wraps` is Big-O if it
+// starts the formula. Any other gets its `refusal`, or is a size if it has none. Without those,
+// `O (n) + m` would be read as `O n + m`.
+table KindOfO  | wraps: Bool | refusal: Str? {
+  unspaced     | true        | "there's no function named O"  // O(n)
+  ends_formula | true        | misplaced_o                    // O (n)
+  covers_part  | false       | misplaced_o                    // O (n) + m
+  size         | false       | none                           // O n, or O (n)^2
+}
+
+// Takes the input just after an O.
+fn kind_of_o(input: Scanner) -> KindOfO {
+  if input.peek() == '(' { return :unspaced }
+
+  var walk = GroupWalk { ahead: input }
+  if walk.ahead.skip_to_token() != '(' { return :size }
+  while walk.step() {}
+
+  // A missing `)` is reported when it's reached. A power has to be read, since `O (4/3)^n` is
+  // printed.
+  if walk.depth > 0 or walk.ahead.eat_token("^") { return :size }
+  if walk.ahead.skip_to_token() is none { :ends_formula } else { :covers_part }
 }
 
 fn read_sum(edit input: Scanner) -> Formula {
@@ -179,19 +203,17 @@ fn read_operand(edit input: Scanner, place: Place) -> Formula {
 
   if is_run_of_logs(word) { fail input.error_at(at, "put spaces between the logarithms") }
   if not is_name(word) { fail input.error_at(at, "expected a size or a number") }
+  if word == "O" and kind_of_o(input).refusal is some(reason) { fail input.error_at(at, reason) }
 
   if input.peek() == '(' and product_refusal(word, place, input) is some(reason) {
     fail input.error_at(at, reason)
   }
 
-  // `O (n) + m` would be read as `O n + m`. A power has to be read, since `O (4/3)^n` is printed.
-  if word == "O" and is_group_without_power_next(input) { fail input.error_at(at, misplaced_o) }
   Formula { at, shape: :size(word) }
 }
 
 // Says why a name can't be multiplied by the parentheses that follow it at once, if it can't.
 fn product_refusal(name: Str, place: Place, input: Scanner) -> Text? {
-  if name == "O" { return "there's no function named O" }
   no_function = "there's no function named {name}, so leave a space for a product"
 
   // `2^n(n-1)/2` is written for both `2^n (n-1)/2` and `2^(n (n-1)/2)`.
@@ -203,33 +225,32 @@ fn product_refusal(name: Str, place: Place, input: Scanner) -> Text? {
 
 // This only looks at words, since what's in the parentheses of `max(m, n)` isn't a formula.
 fn is_size_in_next_group(name: Str, input: Scanner) -> Bool {
-  var ahead = copy input, depth = 0
-  while ahead.next() is some(mark) {
-    if mark == '(' { depth += 1 }
-    if mark == ')' { depth -= 1 }
-    if depth == 0 { return false }
-
-    ahead.skip_while(digits)
-    word = ahead.eat_chars_while(is_word_char)
+  var walk = GroupWalk { ahead: input }
+  while walk.step() {
+    walk.ahead.skip_while(digits)
+    word = walk.ahead.eat_chars_while(is_word_char)
 
     // The inner `f` of `f(f(n))` would only be a size if another came after it.
-    if (word == name and ahead.peek() != '(') or log_base_size(word) == name { return true }
+    if (word == name and walk.ahead.peek() != '(') or log_base_size(word) == name { return true }
   }
 
   false
 }
 
-// This only counts parentheses. Reading the group would double the work at each level of nesting.
-fn is_group_without_power_next(input: Scanner) -> Bool {
-  var ahead = copy input, depth = 1
-  if not ahead.eat_token("(") { return false }
-  while ahead.next() is some(next) {
-    if next == '(' { depth += 1 }
-    if next == ')' { depth -= 1 }
-    if depth == 0 { return not ahead.eat_token("^") }
+// Looks ahead through a group, starting at its `(`. It only counts parentheses, since reading the
+// group would double the work at each level of nesting.
+type GroupWalk { ahead: Scanner, depth: Int = 0 }
+
+// Passes one character. Returns false if that closed the group, or the text has ended.
+fn GroupWalk.step(edit self) -> Bool {
+  match @ahead.next() {
+    none => return false
+    some('(') => @depth += 1
+    some(')') => @depth -= 1
+    some(_) => return true
   }
 
-  false
+  @depth != 0
 }
 
 // Reads what follows an opening parenthesis.
