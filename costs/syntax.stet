@@ -4,7 +4,7 @@ import big { Integer }
 import scan { Scanner }
 
 import ../numbers/rational { Rational }
-import ../terms/names { is_log, is_name, is_run_of_logs, is_word_char, log_base_size }
+import ../terms/names { LogName, is_name, is_run_of_logs, is_word_char, log_base_size, log_name }
 
 // `at` is where the formula starts in the text, for errors.
 pub data Formula { at: Size, shape: Shape }
@@ -193,7 +193,7 @@ fn read_operand(edit input: Scanner, place: Place) -> Formula {
 
   var ahead = copy input
   word = ahead.eat_chars_while(is_word_char)
-  if is_log(word) { return read_log(edit input, word) }
+  if log_name(word) is some(name) { return read_log(edit input, word, name) }
 
   input = ahead
   if word == "sqrt" {
@@ -261,9 +261,9 @@ fn read_group(edit input: Scanner) -> Formula {
 }
 
 // Reads a logarithm, such as `log n`, `log^2 n`, `log_1.5(3)` or `log_B n`. `word` comes next.
-fn read_log(edit input: Scanner, word: Str) -> Formula {
+fn read_log(edit input: Scanner, word: Str, name: LogName) -> Formula {
   at = input.offset()
-  base = read_log_base(edit input, word)
+  base = read_log_base(edit input, word, name)
   if base is :fixed(:number(value)) and value.compare(Rational(1)) <= 0 {
     fail input.error_at(at, "a logarithm's base has to be over 1")
   }
@@ -289,31 +289,29 @@ fn logarithm(at: Size, base: Base, take argument: Formula) -> Formula {
   }
 }
 
-// Reads a logarithm's name, which starts with `word`.
-fn read_log_base(edit input: Scanner, word: Str) -> Base {
-  name = log_base_size(word) else return :fixed(read_fixed_base(edit input))
-  input.expect_token(word)
-  :size(name)
+// Reads a logarithm's name, and returns its base. A number may go on past `word`, as in `log_1.5`.
+fn read_log_base(edit input: Scanner, word: Str, name: LogName) -> Base {
+  input.expect_token(if name is :numbered(start) { start } else { word })
+  match name {
+    :plain => :fixed(:unstated)
+    :natural => :fixed(:natural)
+    :binary => :fixed(:number(Rational(2)))
+    :sized(size) => :size(size)
+    :numbered(_) => :fixed(:number(read_base_number(edit input)))
+  }
 }
 
-// Reads a logarithm's name, and returns its base.
-fn read_fixed_base(edit input: Scanner) -> FixedBase {
-  if input.eat("ln") { return :natural }
-  if input.eat("lg") { return :number(Rational(2)) }
-  input.expect_token("log")
-  if not input.eat("_") {
-    return :number(read_number(edit input) else return :unstated)
-  }
-
+// Reads a base such as `2`, `1.5` or `(3/2)`.
+fn read_base_number(edit input: Scanner) -> Rational {
   if not input.eat("(") {
     // `log_ B n` would be read as `log(B) n`.
-    return :number(read_number(edit input) else fail input.error(missing_base))
+    return read_number(edit input) else fail input.error(missing_base)
   }
 
   numerator = read_number(edit input) else fail input.error("expected a number")
   denominator = if input.eat("/") { read_number(edit input) } else { Rational(1) }
   input.expect_token(")")
-  if denominator is some(value) and not value.is_zero() { return :number(numerator.over(value)) }
+  if denominator is some(value) and not value.is_zero() { return numerator.over(value) }
   fail input.error("a logarithm's base has to be a fraction")
 }
 

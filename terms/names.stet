@@ -9,7 +9,7 @@ pub fn is_name(text: Str) -> Bool {
   // A subscript only marks what's before it, so `nᵢ` is a name and `logₐ` isn't.
   (stem, _) = unicode.split_prefix_where(text, c => not is_subscript(c))
   first = stem.chars.first() else return false
-  is_function = stem == "sqrt" or is_log(stem) or is_run_of_logs(text)
+  is_function = stem == "sqrt" or log_name(stem) is not none or is_run_of_logs(text)
   is_letter(first) and text.chars.all(is_word_char) and not is_function
 }
 
@@ -32,11 +32,26 @@ fn is_superscript(c: Char) -> Bool {
 // These are the Latin, Greek and Cyrillic ones, which are all that Unicode has.
 fn is_subscript(c: Char) -> Bool { c is 'ᵢ'..='ᵪ' | 'ₐ'..='ₜ' | 'ⱼ' | '\u{1e051}'..='\u{1e06a}' }
 
-// Accepts `log`, `lg`, `ln`, `log2` and `log_2`, which differ only by a constant factor, and
-// `log_B`, whose base is a size.
-pub fn is_log(word: Str) -> Bool {
-  base = word.strip_prefix("log") else return word == "lg" or word == "ln"
-  base.trim_prefix("_").bytes.all(byte => byte.is_digit()) or log_base_size(word) is not none
+// What a logarithm's name says about its base.
+pub type LogName =
+  | plain          // `log`
+  | natural        // `ln`
+  | binary         // `lg`
+  | sized(Str)     // `log_B`, which holds the `B`.
+  | numbered(Str)  // `log2`, `log_2` or just `log_`, which holds what comes before the number.
+
+// Returns none if the word isn't a logarithm. Both `is_name` and the parser go by this, so that no
+// size's name is read as one.
+pub fn log_name(word: Str) -> LogName? {
+  if word == "ln" { return :natural }
+  if word == "lg" { return :binary }
+
+  base = try word.strip_prefix("log")
+  if base.is_empty() { return :plain }
+
+  number = base.trim_prefix("_")
+  if number.bytes.all(byte => byte.is_digit()) { return :numbered(word.trim_suffix(number)) }
+  :sized(try log_base_size(word))
 }
 
 // Accepts two or more of `log`, `lg` and `ln` with nothing else, such as `loglog`.
