@@ -5,6 +5,7 @@
 
 pub module
 
+part costs/building
 part costs/conversion
 part costs/laws
 part costs/loops
@@ -22,10 +23,11 @@ import ./numbers/interval { Interval }
 import ./numbers/primes
 import ./numbers/squaring
 import ./ranking/assumptions
+import ./ranking/dropping { accounts_for, displaces, survivors }
 import ./ranking/escape
-import ./terms/fastest { are_covered, have_reduced_fractions, is_covered, is_sum, is_unbeaten }
+import ./terms/fastest { have_reduced_fractions, is_sum }
 import ./terms/names
-import ./terms/order { has_fractions_only, has_reduced_fractions, never_outgrows }
+import ./terms/order { has_fractions_only, never_outgrows }
 import ./terms/printing
 import ./terms/rate { Rate, exponential_level, log_level, power_level }
 import ./terms/term { Term }
@@ -223,112 +225,4 @@ pub fn Cost.compare(self, other: Cost, given: Assumptions = Assumptions()) -> Ra
     (false, true) => :grows_faster
     (false, false) => :incomparable
   }
-}
-
-fn factor(name: Str, level: Size, power: Exponent) -> Term {
-  Term.single(name, Rate.single(level, power))
-}
-
-fn single(only: Term) -> Cost { Cost { terms: Set.of([only]) } }
-
-fn total(terms: Set<Term>) -> Cost { Cost { terms: survivors(terms, Assumptions()) } }
-
-// This is the only place where terms are dropped.
-fn survivors(terms: Set<Term>, given: Assumptions) -> Set<Term> {
-  claim every kept in result { terms.has(kept) }
-  claim every kept in result {
-    every other in terms { not displaces(other, kept, given) }
-  }
-
-  claim every loser in terms {
-    result.has(loser) or any winner in result { displaces(winner, loser, given) }
-  }
-
-  claim accounts_for(result, terms, given)
-
-  spec is_plain = given.is_empty() and have_reduced_fractions(terms)
-  claim if is_plain { are_covered(terms, result) }
-  claim if is_plain {
-    every product in terms { result.has(product) == is_unbeaten(product, terms) }
-  }
-
-  var kept = Set<Term>(), defeats = List<(read Term, read Term)>()
-  for product in terms {
-    invariant every (winner, loser) in defeats { displaces(winner, loser, given) }
-    invariant if is_plain {
-      every stayer in kept { is_unbeaten(stayer, terms) }
-    }
-
-    invariant if is_plain {
-      every (winner, loser) in defeats { terms.has(loser) and never_outgrows(loser, winner) }
-    }
-
-    invariant every loser in terms {
-      _rest.has(loser) or kept.has(loser) or any defeat in defeats { defeat.1 == loser }
-    }
-
-    match find_winner(terms, product, given) {
-      some(winner) => defeats.push((winner, product))
-      none => kept.put(product)
-    }
-  }
-
-  // A slip in the order of terms could have some drop each other, and leave none to bound them.
-  for at, (winner, loser) in defeats {
-    invariant every defeat in defeats[..at] {
-      any rival in kept { displaces(rival, defeat.1, given) }
-    }
-
-    invariant if is_plain {
-      every defeat in defeats[..at] { is_covered(defeat.1, kept) }
-    }
-
-    if not kept.has(winner) and find_winner(kept, loser, given) is none {
-      panic("a term was dropped, but none that's kept bounds it")
-    }
-  }
-
-  kept
-}
-
-fn find_winner(rivals: Set<Term>, loser: Term, given: Assumptions) -> read Term? {
-  claim if result is some(winner) { rivals.has(winner) and displaces(winner, loser, given) }
-  claim if result is none {
-    every rival in rivals { not displaces(rival, loser, given) }
-  }
-
-  claim if given.is_empty() and have_reduced_fractions(rivals) and has_reduced_fractions(loser) {
-    match result {
-      some(winner) => never_outgrows(loser, winner)
-      none => is_unbeaten(loser, rivals)
-    }
-  }
-
-  for rival in rivals {
-    if displaces(rival, loser, given) { return rival }
-  }
-
-  none
-}
-
-// Says that a term was dropped only when one that's kept grows at least as fast.
-spec fn accounts_for(kept: Set<Term>, terms: Set<Term>, given: Assumptions) -> Bool {
-  every small in terms {
-    kept.has(small) or any large in kept { escape.is_within(small, large, given) }
-  }
-}
-
-// Under assumptions, different terms can grow equally fast, and one has to stay.
-fn displaces(winner: Term, loser: Term, given: Assumptions) -> Bool {
-  claim if given.is_empty() and has_reduced_fractions(winner) and has_reduced_fractions(loser) {
-    result == (winner != loser and never_outgrows(loser, winner))
-  } by {
-    if never_outgrows(loser, winner) and never_outgrows(winner, loser) {
-      order.equally_fast_terms_are_equal(winner, loser)
-    }
-  }
-
-  winner != loser
-    and escape.is_within(loser, winner, given)
-    and (not escape.is_within(winner, loser, given) or winner.comes_before(loser))
 }

@@ -25,12 +25,3 @@ pub fn Cost.sum_over_doubling(
   sum = @map_rates(index, growth => growth.summed_by_doubling())
   sum.substitute(index, :about(last.order()), given)
 }
-
-// Changes how each term grows with one size.
-fn Cost.map_rates(self, name: Str, change: fn(Rate) -> Rate) -> Cost {
-  changed = @terms.map(product => {
-    product.without(name).times(Term.single(name, change(product.rate_of(name))))
-  })
-
-  total(Set.of(changed))
-}
