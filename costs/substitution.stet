@@ -22,7 +22,9 @@ pub fn Cost.substitute(self, name: Name, amount: Amount, given: Assumptions = As
   @with_amount(name, amount, given) catch refusal {
     if not amount.order().is_within(constant(), given) { fail refusal }
 
-    // The amount stays between 1 and a constant, so any factor that's made of it is about 1.
+    // The amount stays between 1 and a constant, so any factor that's made of it is about 1. This
+    // is the last resort, since it takes the amount out of every factor, and not just the one at
+    // fault.
     @map_rates(name, _ => Rate.constant()).simplified(given)
   }
 }
@@ -63,6 +65,10 @@ fn Amount.exponential(self, power: Exponent, given: Assumptions) -> Term fails R
     :log(base, name) => {
       factor(name, power_level, power.times_log_of_two(base) else fail :irrational_product)
     }
+
+    // `substitute` would catch a refusal here, but would then make the amount 1 everywhere. This
+    // keeps it in the other factors, so if `E / V` is about 1, it makes `V x 2^x` into `E`, not
+    // `V`.
     :about(cost) if cost.is_within(constant(), given) => Term.constant()
     :about(_) => fail :inexact_exponent
   }

@@ -56,16 +56,17 @@ pub fn Assumptions.and_at_most(take self, smaller: Name, larger: Name) -> Assump
   prove every b: Text { gained.has(b) == (old self).is_at_most(larger, b) }
   prove every a: Text {
     every b: Text {
-      lists(before, a, b) == (lists(old @ceilings, a, b) or (a == smaller and gained.has(b)))
+      has_ceiling(before, a, b)
+        == (has_ceiling(old @ceilings, a, b) or (a == smaller and gained.has(b)))
     }
   }
 
   for _, edit above in @ceilings {
     invariant every a: Text {
       every b: Text {
-        lists(@ceilings, a, b)
-          == (lists(before, a, b)
-            or (not _rest.has(a) and lists(before, a, smaller) and gained.has(b)))
+        has_ceiling(@ceilings, a, b)
+          == (has_ceiling(before, a, b)
+            or (not _rest.has(a) and has_ceiling(before, a, smaller) and gained.has(b)))
       }
     }
 
@@ -77,7 +78,7 @@ pub fn Assumptions.and_at_most(take self, smaller: Name, larger: Name) -> Assump
   self
 }
 
-spec fn lists(ceilings: Map<Text, Set<Text>>, smaller: Text, larger: Text) -> Bool {
+spec fn has_ceiling(ceilings: Map<Text, Set<Text>>, smaller: Text, larger: Text) -> Bool {
   ceilings.get(smaller) is some(above) and above.has(larger)
 }
 
@@ -87,14 +88,14 @@ pub fn Assumptions.and_within(take self, small: Cost, large: Cost) -> Assumption
   claim identical(result.ceilings, @ceilings)
   claim every size: Text {
     every bound: Bound {
-      if files(@bounds, size, bound) { files(result.bounds, size, bound) }
+      if has_bound(@bounds, size, bound) { has_bound(result.bounds, size, bound) }
     }
   }
 
   // Each new one is a term of `small`, over the terms of `large`.
   claim every size: Text {
     every bound: Bound {
-      if files(result.bounds, size, bound) and not files(@bounds, size, bound) {
+      if has_bound(result.bounds, size, bound) and not has_bound(@bounds, size, bound) {
         any product in small.terms { bound == Bound(product, large) }
       }
     }
@@ -113,6 +114,8 @@ pub fn Assumptions.and_within(take self, small: Cost, large: Cost) -> Assumption
 
 // Marks a size as held back, and all those that never exceed it.
 fn Assumptions.hold_back(edit self, size: Str) {
+  // A Set keeps the order of its additions, so what's past `visited` is a queue that no size joins
+  // twice. It starts after the sizes that were marked before, since their floors are marked too.
   var visited = @held_back.size
   @held_back.add(size)
   while visited < @held_back.size {
@@ -121,7 +124,7 @@ fn Assumptions.hold_back(edit self, size: Str) {
   }
 }
 
-spec fn files(bounds: Map<Text, Set<Bound>>, size: Text, bound: Bound) -> Bool {
+spec fn has_bound(bounds: Map<Text, Set<Bound>>, size: Text, bound: Bound) -> Bool {
   bounds.get(size) is some(listed) and listed.has(bound)
 }
 
@@ -144,11 +147,13 @@ internal fn Assumptions.may_bound(self, product: Term) -> Bool {
 // that's left out, since it has a ratio which no needed size raises.
 internal fn Assumptions.bounds_on(self, ratios: [Term]) -> List<Bound> {
   claim every bound in result {
-    any size: Text { files(@bounds, size, bound) }
+    any size: Text { has_bound(@bounds, size, bound) }
   }
 
   if @bounds.is_empty() { return [] }
 
+  // `needed` is its own queue, as `held_back` is in `hold_back`. A bound that's passed over is
+  // tried again for each later size that raises it.
   var needed = Set<Text>(), found = Set<Bound>(), visited = 0
   @add_with_ceilings(edit needed, sizes_with_sign(ratios, 1))
   while visited < needed.size {
